@@ -1,0 +1,52 @@
+// The squares of the map, and how they lie beside each other.
+
+pub const row_count = 6
+pub const column_count = 7
+pub const cell_count = row_count * column_count
+
+pub type Side = north | east | south | west
+
+pub table Side.opposite(self) -> Side {
+  :north => :south
+  :east  => :west
+  :south => :north
+  :west  => :east
+}
+
+pub type Row = Int where 0 <= it < row_count
+pub type Column = Int where 0 <= it < column_count
+
+// Row 0 is the northernmost, and column 0 the westernmost.
+pub data Cell { row: Row, column: Column }
+
+pub fn Cell.new(row: Row, column: Column) -> Cell { Cell { row, column } }
+
+// Every cell, in reading order.
+pub const all_cells: List<Cell> =
+  List.filled_by(cell_count, index => Cell(index / column_count, index % column_count))
+
+// The cell's place in reading order.
+pub fn Cell.index(self) -> Int { @row * column_count + @column }
+
+// Returns none at the edge of the map.
+pub fn Cell.beside(self, side: Side) -> Cell? {
+  match side {
+    :north => Cell(try Row.of(@row - 1), @column)
+    :east => Cell(@row, try Column.of(@column + 1))
+    :south => Cell(try Row.of(@row + 1), @column)
+    :west => Cell(@row, try Column.of(@column - 1))
+  }
+}
+
+// Neighbors share an edge, so the map never wraps around, and the way back is by the opposite side.
+pub proof fn neighbors_touch(cell: Cell, side: Side) {
+  claim if cell.beside(side) is some(next) {
+    (next.row - cell.row).abs() + (next.column - cell.column).abs() == 1
+      and next.beside(side.opposite()) == cell
+  }
+}
+
+expect Cell(2, 3).beside(:north) == Cell(1, 3)
+expect Cell(2, 3).beside(:east) == Cell(2, 4)
+expect Cell(2, 6).beside(:east) is none
+expect all_cells[Cell(4, 5).index()] == Cell(4, 5)
