@@ -1,0 +1,65 @@
+// The tiles of a map, and the one way in which they move.
+import ./grid { Cell, Row, all_cells, cell_count, column_count, row_count }
+import ./tile { Tile }
+
+// The way that a row's tiles travel when it slides shut.
+pub type Drift = west | east
+
+pub type Landscape { pub readonly tiles: List<Tile>, pub readonly drifts: List<Drift> }
+  claim @tiles.size == cell_count and @drifts.size == row_count
+
+// The tiles are in reading order, and there's a drift for each row.
+pub fn Landscape.of(take tiles: List<Tile>, take drifts: List<Drift>) -> Landscape? {
+  if tiles.size != cell_count or drifts.size != row_count { return none }
+  Landscape { tiles, drifts }
+}
+
+pub fn Landscape.at(self, cell: Cell) -> read Tile { @tiles[cell.index()] }
+
+pub fn Landscape.find(self, id: Int) -> Cell? {
+  all_cells[try @tiles.find_where(tile => tile.id == id)]
+}
+
+// The end of a row that's left empty when the row slides.
+pub fn Landscape.far_end(self, row: Row) -> Cell {
+  Cell(row, if @drifts[row] == :west { column_count - 1 } else { 0 })
+}
+
+// Where the tile that will be at `cell` is now, if the row of `gap` slides shut. The pulled tile
+// counts as waiting at the far end.
+pub fn Landscape.before_slide(self, cell: Cell, gap: Cell) -> Cell {
+  if cell.row != gap.row { return cell }
+  if cell == @far_end(gap.row) { return gap }
+  match @drifts[gap.row] {
+    :west if cell.column >= gap.column => Cell(cell.row, cell.column + 1)
+    :east if cell.column <= gap.column => Cell(cell.row, cell.column - 1)
+    else => cell
+  }
+}
+
+// The tile that has to make room at `site`. The row slides first, so it may not be there yet.
+pub fn Landscape.displaced(self, gap: Cell, site: Cell) -> read Tile {
+  @at(@before_slide(site, gap))
+}
+
+// Pulls out the tile at `gap`, slides its row shut and lays the tile at `site`. What was there
+// fills the far end of the row.
+pub fn Landscape.borrow(edit self, gap: Cell, site: Cell) {
+  spec far_end = old @far_end(gap.row)
+  claim is_permutation(@tiles, old @tiles) and @drifts == old @drifts
+  claim @at(site) == old @at(gap)
+  claim @at(far_end) == old @displaced(gap, site)
+  claim every cell: Cell {
+    cell == site or cell == far_end or @at(cell) == old @at(@before_slide(cell, gap))
+  }
+
+  end = @far_end(gap.row).index()
+  carry(edit @tiles, gap.index(), end)
+  @tiles.swap(end, site.index())
+}
+
+// Moves one tile along the list, and each tile that it passes a step the other way.
+fn carry(edit tiles: List<Tile>, from: Int, to: Int) {
+  tile = tiles.remove(from)
+  tiles.insert(to, tile)
+}
