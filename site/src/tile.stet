@@ -63,6 +63,10 @@ pub fn Terrain.rails(self) -> Rails? {
 
 pub fn Terrain.exit(self, entry: Side) -> Side? { (try @rails()).exit(entry) }
 
+pub fn Terrain.is_station(self, station: Station) -> Bool {
+  self is :station(found, _) and found == station
+}
+
 // Whether this can be lifted out to make room for new track.
 pub fn Terrain.can_be_dug(self) -> Bool { self is :ground(_) | :track(_) }
 

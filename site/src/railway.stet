@@ -1,0 +1,128 @@
+// A train in its landscape, and the move that takes it on.
+import ./grid { Cell, Row }
+import ./landscape { Landscape }
+import ./tile { Station, Terrain }
+import ./train { Car, is_unbroken }
+
+// Why a tile can't be pulled.
+pub type Refusal =
+  | journey_over
+  | not_track
+  | row_held
+  | edge_ahead
+  | does_not_join
+  | blocked(Terrain)
+
+// The route has each place that the engine went through, and begins on the tile that was laid.
+pub data Move { gap: Cell, site: Cell, route: List<Car> }
+
+// The train is listed from its last coach to its engine. With three cars at most, it's too short to
+// run into itself.
+pub type Railway {
+  pub readonly land: Landscape,
+  pub readonly train: List<Car>,
+  pub readonly waiting: List<Station>,
+}
+  claim 2 <= @train.size <= 3
+  claim is_unbroken(@train, @land)
+
+// Someone is waiting at every station. Returns none unless the train is on rails that join.
+pub fn Railway.of(take land: Landscape, take train: List<Car>) -> Railway? {
+  claim if result is some(railway) {
+    every tile in railway.land.tiles {
+      if tile.terrain is :station(station, _) { railway.waiting.has(station) }
+    }
+  }
+
+  if not (2 <= train.size <= 3 and is_unbroken(train, land)) { return none }
+  waiting = Station.all.filter(station => land.tiles.any(tile => tile.terrain.is_station(station)))
+  Railway { land, train, waiting }
+}
+
+pub fn Railway.engine(self) -> Car { @train[@train.size - 1] }
+
+// The cell before the engine, or none if it faces the edge of the map.
+pub fn Railway.site(self) -> Cell? { @engine().cell.beside(@engine().exit) }
+
+pub fn Railway.holds(self, row: Row) -> Bool { @train.any(car => car.cell.row == row) }
+
+pub fn Railway.is_complete(self) -> Bool { @waiting.is_empty() }
+
+// Returns none if the tile can be pulled.
+pub fn Railway.refusal(self, gap: Cell) -> Refusal? {
+  if @is_complete() { return :journey_over }
+  :track(rails) = @land.at(gap).terrain else return :not_track
+  if @holds(gap.row) { return :row_held }
+  site = @site() else return :edge_ahead
+  displaced = @land.displaced(gap, site).terrain
+  if not displaced.can_be_dug() { return :blocked(displaced) }
+  if rails.exit(@engine().exit.opposite()) is none { return :does_not_join }
+  none
+}
+
+// Lays the tile at `gap` before the engine, and runs the train as far as it can go.
+pub fn Railway.pull(edit self, gap: Cell) -> Move {
+  claim fails == (old @refusal(gap) is not none)
+  claim if fails { identical(self, old self) }
+
+  // The map always holds exactly the same tiles.
+  claim is_permutation(@land.tiles, old @land.tiles)
+
+  // A row with any part of the train on it doesn't slide. At most, it gets the new rails.
+  claim every car in old @train {
+    every cell: Cell {
+      if cell.row == car.cell.row and old @site() != cell { @land.at(cell) == old @land.at(cell) }
+    }
+  }
+
+  // Nothing is ever changed under the train.
+  claim every car in old @train { @land.at(car.cell) == old @land.at(car.cell) }
+
+  // The train goes forward from where it stood, along rails that join.
+  claim if succeeds {
+    result.route.size > 0
+      and old @engine().leads_to(result.route[0])
+      and is_unbroken(result.route, @land)
+      and @train == (old @train + result.route)[result.route.size..]
+  }
+
+  // Passengers board just where the engine comes to their station.
+  claim if succeeds {
+    every station: Station {
+      @waiting.has(station)
+        == (old @waiting.has(station) and not calls_at(result.route, station, @land))
+    }
+  }
+
+  if @refusal(gap) is some(refusal) { fail refusal }
+  site = @site() else panic("a train at the edge is refused")
+  @land.borrow(gap, site)
+  route = route_from(@engine(), @land, @waiting)
+  @train = (@train + route)[route.size..]
+  @waiting.retain(station => not calls_at(route, station, @land))
+  Move { gap, site, route }
+}
+
+pub fn calls_at(route: [Car], station: Station, land: Landscape) -> Bool {
+  route.any(car => land.at(car.cell).terrain.is_station(station))
+}
+
+// The train runs until the rails end or everyone is aboard. On a closed loop, it stops after a lap.
+fn route_from(engine: Car, land: Landscape, waiting: [Station]) -> List<Car> {
+  claim is_unbroken(result, land)
+  claim result.first() == engine.next(land)
+
+  var route = List<Car>(), front = engine
+  loop {
+    invariant is_unbroken(route, land) and front == (route.last() else engine)
+    invariant route.is_empty() or route.first() == engine.next(land)
+
+    next = front.next(land) else break
+    if route.first() == next { break }
+    route.push(next)
+    front = next
+    if waiting.all(station => calls_at(route, station, land)) { break }
+  }
+
+  route
+}
