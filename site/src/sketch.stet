@@ -1,6 +1,6 @@
 // Reads a map that's drawn in text, with a line for each row, such as "< . ─ ┐ T ~ . A".
 // A line begins with the way that its row drifts. `terrain_of` gives the other marks.
-import ./grid { Cell, Side }
+import ./grid { Cell, Column, Row, Side }
 import ./landscape { Drift, Landscape }
 import ./railway { Railway }
 import ./tile { Terrain, Tile }
@@ -30,6 +30,20 @@ pub fn place_train(take land: Landscape, siding: Siding) -> Railway? {
   while train.size < siding.cars { train.push(try train[train.size - 1].next(land)) }
   Railway.of(land, train)
 }
+
+// Reads cells that are named as on a chessboard, but from the top, such as "a1 g6".
+pub fn read_cells(text: Str) -> List<Cell>? {
+  var cells = List<Cell>()
+  for name in text.words() {
+    [letter, digit] = name.bytes else return none
+    cells.push(Cell(try Row.of(Int(digit) - '1'), try Column.of(Int(letter) - 'a')))
+  }
+
+  cells
+}
+
+expect read_cells("a1 c2 g6") == [Cell(0, 0), Cell(1, 2), Cell(5, 6)]
+expect read_cells("h1") is none
 
 table drift_of(mark: Str) -> Drift? {
   "<"  => :west
