@@ -35,7 +35,7 @@ pub proof fn rails_have_two_ends(rails: Rails, entry: Side) {
   claim if rails.exit(entry) is some(exit) { exit != entry and rails.exit(exit) == entry }
 }
 
-pub table Station | title: Str | passengers: Int {
+pub table Station | title: Str | passengers: Size {
   alder           | "Alder"    | 2
   bramble         | "Bramble"  | 3
   clover          | "Clover"   | 1
