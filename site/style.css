@@ -4,11 +4,54 @@
 
 :root {
   --font-heading: "Iowan Old Style", "Palatino Linotype", Palatino, Georgia, "Liberation Serif", serif;
+  --font-size: 1rem;
   --radius: 10px;
+  --baize: #1c3a33;
+  --paper: #fbf3df;
+  --ink: #2c2622;
+  --faded-ink: #655a4c;
+  --livery: #b3342a;
+  --brass: #f3c957;
 }
 
 /* A station's color is on its roof, its passengers and its line of the ticket. */
 .alder { --station: #2f6fc4 }
 .bramble { --station: #c2357a }
-.clover { --station: #d9730d }
+.clover { --station: #c96508 }
 .damson { --station: #6b46b8 }
+
+html, body, .page { background: var(--baize) }
+
+.page {
+  --ring: var(--brass);
+  --panel-width: 20.5rem;
+  /* The board is as wide as it can be without running off the bottom of the window. */
+  --board-width: max(26rem, (100dvh - 10.5rem) * 812 / 636);
+  max-width: calc(var(--board-width) + var(--panel-width) + 5rem);
+  margin-inline: auto;
+  padding: 0 1.5rem;
+  color: var(--paper);
+}
+
+.masthead { display: flex; align-items: center; gap: 0.25rem 1.5rem; min-height: 5.25rem }
+.masthead h1 { margin: 0; font-size: 2rem; font-style: italic; white-space: nowrap }
+
+.table {
+  display: grid;
+  grid-template-columns: minmax(0, 1fr) var(--panel-width);
+  align-items: start;
+  gap: 2rem;
+}
+
+.side-panel { display: grid; gap: 1rem }
+.news { min-height: 3em; margin: 1.5rem 0 0; line-height: 1.4; text-align: center; text-wrap: balance }
+
+@media (max-width: 52rem) {
+  .page { max-width: 44rem; padding: 0 0.5rem 1.5rem }
+  .masthead { min-height: 3.75rem; padding-inline: 0.5rem }
+  .masthead h1 { font-size: 1.5rem }
+  .table { grid-template-columns: minmax(0, 1fr); gap: 0.5rem }
+  .side-panel { padding-inline: 0.5rem }
+  .side-panel .controls { order: -1 }
+  .news { margin-top: 1rem; font-size: 0.95rem }
+}

@@ -1,9 +1,24 @@
 import ./atlas
-import ./scene
+import ./play
 import ./views/board { Board }
+import ./views/controls { Controls }
+import ./views/squares { Squares }
+import ./views/ticket { Ticket }
 
 view Page() {
-  start = atlas.chapters[11].puzzle.start
+  chapter = atlas.chapters[0]
 
-  <main class="flow"><Board railway={start} scene={scene.at_rest(start)}/></main>
+  <div class="page light">
+    <header class="masthead"><h1>"Borrowed Track"</h1></header>
+    <main class="table">
+      <div class="play-area">
+        <Board railway={play.game.railway} scene={play.shown}><Squares/></Board>
+        <p class="news" role="status">{play.news}</p>
+      </div>
+      <div class="side-panel">
+        <Ticket label="Map 1" title={chapter.title} advice={chapter.advice}/>
+        <Controls/>
+      </div>
+    </main>
+  </div>
 }

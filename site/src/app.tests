@@ -1,8 +1,70 @@
 import test_tabs { css, open_tab }
+import ./player { drawn_at, engine_at, news, pull, pulls, square }
 
-test "the map is drawn" with test_tabs {
+with test_tabs
+
+test "the first map shows what can be pulled, and where it will go" {
   tab = open_tab("/")
-  expect tab.count(css(".tile")) == 42
-  expect tab.count(css(".station")) == 4
-  expect tab.count(css(".car")) == 3
+  expect tab.count(css(".tile")) == 42 and tab.count(css(".car")) == 2
+  expect tab.count(css(".open")) == 2
+  expect tab.count(css("#square-9.open")) == 1 and tab.count(css("#square-32.open")) == 1
+  expect tab.attribute(css(".site"), "aria-label") == "row 3, column 3: meadow"
+  expect tab.attribute(css(".held"), "transform") == "translate(350 250) scale(1 1)"
+  expect tab.texts(css(".stop .count")) == ["2 waiting"]
+  expect pulls(tab) == "0" and tab.texts(css("#par")) == ["2"]
+}
+
+test "a pull lays the tile, slides its row, fills the far end and moves the train" {
+  tab = open_tab("/")
+  pull(tab, "e5")
+  expect drawn_at(tab, 32) == "translate(250.0 250.0)"
+  expect drawn_at(tab, 31) == "translate(350.0 450.0)"
+  expect drawn_at(tab, 33) == "translate(450.0 450.0)"
+  expect drawn_at(tab, 34) == "translate(550.0 450.0)"
+  expect drawn_at(tab, 16) == "translate(650.0 450.0)"
+  expect engine_at(tab) == "translate(350.0 250.0) rotate(0.0)"
+  expect pulls(tab) == "1" and news(tab) == "The train ran 2 tiles."
+}
+
+test "the passengers leave their platform for the coach" {
+  tab = open_tab("/")
+  expect tab.count(css(".rider")) == 0 and tab.count(css(".station.served")) == 0
+  pull(tab, "e5 c2")
+  expect tab.count(css(".rider.alder")) == 2 and tab.count(css(".station.served")) == 1
+  expect tab.texts(css(".stop .count")) == ["2 aboard"]
+  expect news(tab) == "Everyone is aboard!"
+}
+
+test "a tile that can't be pulled says why, and costs nothing" {
+  tab = open_tab("/")
+  pull(tab, "d1")
+  expect news(tab) == "Those rails wouldn't join. The next tile needs a rail on its west side."
+  pull(tab, "d3")
+  expect news(tab) == "The train is on that row, so it can't slide."
+  pull(tab, "f3")
+  expect news(tab) == "You can't borrow Alder station. Only loose track comes out."
+  expect pulls(tab) == "0" and tab.is_disabled("Undo")
+}
+
+test "Undo takes back one pull, and Start over all of them" {
+  tab = open_tab("/")
+  pull(tab, "e5 c2")
+  tab.click("Undo")
+  expect pulls(tab) == "1" and tab.texts(css(".stop .count")) == ["2 waiting"]
+  expect drawn_at(tab, 9) == "translate(250.0 150.0)"
+  pull(tab, "c2")
+  tab.click("Start over")
+  expect pulls(tab) == "0" and tab.is_disabled("Undo")
+  expect drawn_at(tab, 32) == "translate(450.0 450.0)"
+  expect engine_at(tab) == "translate(150.0 250.0) rotate(0.0)"
+}
+
+test "each square says what's on it" {
+  tab = open_tab("/")
+  expect tab.attribute(square("b3"), "aria-label")
+    == "row 3, column 2: straight from west to east, engine facing east"
+  expect tab.attribute(square("f3"), "aria-label")
+    == "row 3, column 6: Alder station, west to east, 2 waiting"
+  expect tab.attribute(square("c2"), "aria-label")
+    == "row 2, column 3: straight from west to east, can be pulled"
 }

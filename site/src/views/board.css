@@ -1,4 +1,4 @@
-.board { position: relative; user-select: none; -webkit-user-select: none }
+.board { position: relative; container-type: inline-size; user-select: none; -webkit-user-select: none }
 svg { display: block; width: 100%; overflow: visible }
 
 .tray { fill: #c99a62; stroke: #a97a46; stroke-width: 3; filter: drop-shadow(0 8px 0 #8a5f35) }

@@ -1,11 +1,11 @@
-// The map in its wooden tray.
+// The map in its wooden tray. Its children are laid over it.
 import ../grid { Cell, Row, column_count, row_count }
 import ../railway { Railway }
 import ../scene { Piece, Scene, middle_of }
 import ./tile_art { TileArt }
 import ./train_art { Train }
 
-pub view Board(railway: Railway, scene: Scene) {
+pub view Board(railway: Railway, scene: Scene, children: view()) {
   <div class="board">
     <svg viewBox="-56 -18 812 636" aria-hidden="true">
       <rect class="tray" x="-56" y="-18" width="812" height="636" rx="24"/>
@@ -14,6 +14,7 @@ pub view Board(railway: Railway, scene: Scene) {
       for piece in scene.pieces key piece.tile.id { <PlacedTile piece={piece} scene={scene}/> }
       <Train cars={scene.cars} aboard={scene.aboard()}/>
     </svg>
+    children()
   </div>
 }
 

@@ -7,6 +7,7 @@ pub view Train(cars: List<Pose>, aboard: List<Station>) {
   for place, pose in cars key place {
     <g
       class="car"
+      class.engine={place == 0}
       transform="translate({pose.at.x.to_fixed(1)} {pose.at.y.to_fixed(1)}) rotate({pose.degrees.to_fixed(1)})"
     >
       if place == 0 { <Engine/> } else { <Coach riders={riders_in(place, cars.size - 1, aboard)}/> }

@@ -1,0 +1,33 @@
+// One attempt at a puzzle.
+import ./grid { Cell, all_cells }
+import ./puzzle { Puzzle }
+import ./railway { Move, Railway }
+
+pub type Game {
+  pub readonly puzzle: Puzzle,
+  pub readonly railway: Railway,
+  pub readonly pulls: Int,
+}
+  // However it's played, the map holds exactly the tiles that it began with.
+  claim is_permutation(@railway.land.tiles, @puzzle.start.land.tiles)
+
+pub fn Game.new(take puzzle: Puzzle) -> Game { Game { railway: puzzle.start, puzzle, pulls: 0 } }
+
+pub fn Game.pull(edit self, gap: Cell) -> Move {
+  claim if fails { identical(self, old self) } else { @pulls == old @pulls + 1 }
+
+  move = @railway.pull(gap)
+  @pulls += 1
+  move
+}
+
+pub fn Game.is_stuck(self) -> Bool {
+  not @railway.is_complete() and all_cells.all(cell => @railway.refusal(cell) is not none)
+}
+
+// A finished journey gets three stars at par, two for one or two pulls more, and otherwise one.
+pub fn stars_for(pulls: Int, par: Int) -> Int {
+  if pulls <= par { 3 } else if pulls <= par + 2 { 2 } else { 1 }
+}
+
+expect [4, 5, 6, 7, 8].map(pulls => stars_for(pulls, 5)) == [3, 3, 2, 2, 1]

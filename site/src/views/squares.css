@@ -1,0 +1,35 @@
+/* The insets are the tray's margins, as shares of the drawing's 812 by 636 units. */
+.squares {
+  position: absolute;
+  inset: calc(100% * 18 / 636) calc(100% * 56 / 812);
+  display: grid;
+  grid-template: repeat(6, minmax(0, 1fr)) / repeat(7, minmax(0, 1fr));
+}
+
+.square {
+  position: relative;
+  min-width: 0;
+  min-height: 0;
+  padding: 0;
+  border-radius: 9%;
+  background: none;
+  cursor: default;
+  touch-action: manipulation;
+  transition: box-shadow 0.2s;
+}
+
+.square:focus-visible { z-index: 1; outline: 3px solid #16241f; outline-offset: 1px }
+
+.open {
+  cursor: pointer;
+  box-shadow: inset 0 0 0 0.45cqw #ffe066, inset 0 0 2.4cqw #fff3b0, 0 0 1.4cqw #ffd83d;
+}
+
+.site::after {
+  content: "";
+  position: absolute;
+  inset: 7%;
+  border: 0.45cqw dashed #fff;
+  border-radius: 12%;
+  filter: drop-shadow(0 1px 1px #0006);
+}

@@ -1,0 +1,85 @@
+// What the page says about tiles and moves.
+import ./game { Game }
+import ./grid { Cell }
+import ./railway { Move, Railway, Refusal, calls_at }
+import ./tile { Terrain }
+
+// Rows and columns are counted from 1, as a person would count them.
+pub fn place_of(cell: Cell) -> Text { "row {cell.row + 1}, column {cell.column + 1}" }
+
+pub fn name_of(terrain: Terrain) -> Text {
+  match terrain {
+    :ground(:wheat) => "wheat field"
+    :ground(ground) => ground.name
+    :track(rails) => rails.label
+    :station(station, _) => "{station.title} station"
+    :lake => "lake"
+    :river => "river"
+    :bridge => "bridge"
+  }
+}
+
+fn the(terrain: Terrain) -> Text {
+  if terrain is :station(_, _) { name_of(terrain) } else { "the {name_of(terrain)}" }
+}
+
+// All that a cell shows, for someone who can't see it.
+pub fn describe(railway: Railway, cell: Cell) -> Text {
+  terrain = railway.land.at(cell).terrain
+  var parts: List<Text> = [name_of(terrain)]
+  if terrain is :station(station, is_upright) {
+    parts.push(if is_upright { "north to south" } else { "west to east" })
+    parts.push(if railway.waiting.has(station) { "{station.passengers} waiting" } else { "empty" })
+  }
+
+  if railway.engine().cell == cell {
+    parts.push("engine facing {railway.engine().exit.name}")
+  } else if railway.train.any(car => car.cell == cell) {
+    parts.push("coach")
+  }
+
+  if railway.refusal(cell) is none { parts.push("can be pulled") }
+  "{place_of(cell)}: {parts.join(", ")}"
+}
+
+pub fn explain(refusal: Refusal, railway: Railway, gap: Cell) -> Text {
+  match refusal {
+    :journey_over => "Everyone is aboard already."
+    :not_track =>
+      "You can't borrow {the(railway.land.at(gap).terrain)}. Only loose track comes out."
+    :row_held => "The train is on that row, so it can't slide."
+    :edge_ahead => "The engine is at the edge of the map, with nowhere to lay track."
+    :does_not_join => {
+      side = railway.engine().exit.opposite()
+      "Those rails wouldn't join. The next tile needs a rail on its {side.name} side."
+    }
+    :blocked(terrain) =>
+      "That would leave {the(terrain)} before the engine, and you can't build there."
+  }
+}
+
+// What happened in a move, and whether there's any way on.
+pub fn report(move: Move, before: Railway, game: Game) -> Text {
+  if game.railway.is_complete() { return "Everyone is aboard!" }
+  served = before.waiting.filter(station => calls_at(move.route, station, game.railway.land))
+  var text = "The train ran {move.route.size.with_noun("tile", "tiles")}"
+  if not served.is_empty() {
+    text += " and called at {served.map(station => Text(station.title)).join(" and ")}"
+  }
+
+  if game.is_stuck() {
+    "{text}. {dead_end(game.railway)} Undo a pull, or start over."
+  } else {
+    "{text}."
+  }
+}
+
+fn dead_end(railway: Railway) -> Text {
+  site = railway.site() else return "It has come to the edge of the map."
+  ahead = railway.land.at(site).terrain
+  if ahead.can_be_dug() {
+    "No track can be laid from here."
+  } else {
+    "It can't get past {the(ahead)}."
+  }
+}
