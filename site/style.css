@@ -48,7 +48,7 @@ html, body, .page { background: var(--baize) }
 
 @media (max-width: 52rem) {
   .page { max-width: 44rem; padding: 0 0.5rem 1.5rem }
-  .masthead { min-height: 3.75rem; padding-inline: 0.5rem }
+  .masthead { flex-wrap: wrap; gap: 0.5rem; padding: 0.6rem 0.25rem 0 }
   .masthead h1 { font-size: 1.5rem }
   .table { grid-template-columns: minmax(0, 1fr); gap: 0.5rem }
   .side-panel { padding-inline: 0.5rem }

@@ -1,24 +1,32 @@
-import ./atlas
+import widgets/tooltips { Tooltips }
 import ./play
+import ./views/arrival { Arrival }
 import ./views/board { Board }
 import ./views/controls { Controls }
+import ./views/main_line { MainLine }
 import ./views/squares { Squares }
 import ./views/ticket { Ticket }
 
 view Page() {
-  chapter = atlas.chapters[0]
-
+  <title>"{play.outing.title} · Borrowed Track"</title>
   <div class="page light">
-    <header class="masthead"><h1>"Borrowed Track"</h1></header>
+    <header class="masthead">
+      <h1>"Borrowed Track"</h1>
+      <MainLine/>
+    </header>
     <main class="table">
       <div class="play-area">
-        <Board railway={play.game.railway} scene={play.shown}><Squares/></Board>
+        <Board key={play.outing.place} drifts={play.game.railway.land.drifts} shown={play.shown}>
+          <Squares/>
+          if play.has_arrived { <Arrival/> }
+        </Board>
         <p class="news" role="status">{play.news}</p>
       </div>
       <div class="side-panel">
-        <Ticket label="Map 1" title={chapter.title} advice={chapter.advice}/>
+        <Ticket/>
         <Controls/>
       </div>
     </main>
+    <Tooltips/>
   </div>
 }

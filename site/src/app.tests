@@ -1,4 +1,4 @@
-import test_tabs { css, open_tab }
+import test_tabs { css, open_tab, wait }
 import ./player { drawn_at, engine_at, news, pull, pulls, square }
 
 with test_tabs
@@ -67,4 +67,47 @@ test "each square says what's on it" {
     == "row 3, column 6: Alder station, west to east, 2 waiting"
   expect tab.attribute(square("c2"), "aria-label")
     == "row 2, column 3: straight from west to east, can be pulled"
+}
+
+test "a second click is ignored while the first is playing out" {
+  tab = open_tab("/")
+  tab.click(square("e5"))
+  wait(300ms)
+  expect tab.count(css(".shadow")) == 1 and tab.count(css(".open")) == 0
+  tab.click(square("c2"))
+  wait(5s)
+  expect pulls(tab) == "1" and tab.count(css(".shadow")) == 0
+}
+
+test "Undo in the middle of a move puts everything back, and play goes on" {
+  tab = open_tab("/")
+  tab.click(square("e5"))
+  wait(300ms)
+  tab.click("Undo")
+  expect drawn_at(tab, 32) == "translate(450.0 450.0)"
+  wait(5s)
+  expect news(tab) == "That pull is taken back." and pulls(tab) == "0"
+  expect engine_at(tab) == "translate(150.0 250.0) rotate(0.0)"
+  pull(tab, "c2")
+  expect pulls(tab) == "1"
+}
+
+test "passengers wait until the train gets to them" {
+  tab = open_tab("/")
+  pull(tab, "e5")
+  tab.click(square("c2"))
+  wait(1s)
+  expect tab.texts(css(".stop .count")) == ["2 waiting"]
+  wait(1s)
+  expect tab.texts(css(".stop .count")) == ["2 aboard"]
+}
+
+test "a dead end is explained, and Undo is urged" {
+  tab = open_tab("/?map=2")
+  pull(tab, "f6 e1 d2")
+  expect tab.count(css(".urged")) == 0
+  pull(tab, "d2")
+  expect news(tab)
+    == "The train ran 1 tile. It has come to the edge of the map. Undo a pull, or start over."
+  expect tab.texts(css(".urged")) == ["Undo"] and tab.count(css(".open")) == 0
 }

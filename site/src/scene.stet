@@ -26,7 +26,12 @@ pub data Piece { tile: Tile, at: Point, lift: F64 = 0.0 }
 pub data Pose { at: Point, degrees: F64 }
 
 // Pieces are listed in the order that they're painted, and cars from the engine back.
-pub data Scene { pieces: List<Piece>, cars: List<Pose>, waiting: List<Station> }
+pub data Scene {
+  pieces: List<Piece>,
+  cars: List<Pose>,
+  waiting: List<Station>,
+  held_rows: List<Int>,
+}
 
 // The map's stations, whether or not the train has called at them.
 pub fn Scene.stations(self) -> List<Station> {
@@ -45,8 +50,11 @@ pub fn at_rest(railway: Railway) -> Scene {
     pieces: pieces.sorted_by(piece => piece.tile.id),
     cars: poses(railway.train, distance_to(railway.train), railway.train.size),
     waiting: railway.waiting,
+    held_rows: held_rows(railway),
   }
 }
+
+pub fn held_rows(railway: Railway) -> List<Int> { railway.train.map(car => Int(car.cell.row)) }
 
 pub fn middle_of(cell: Cell) -> Point {
   Point { x: (F64(cell.column) + 0.5) * tile_size, y: (F64(cell.row) + 0.5) * tile_size }

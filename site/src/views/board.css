@@ -3,6 +3,8 @@ svg { display: block; width: 100%; overflow: visible }
 
 .tray { fill: #c99a62; stroke: #a97a46; stroke-width: 3; filter: drop-shadow(0 8px 0 #8a5f35) }
 .soil { fill: #5d5233 }
+.underside { fill: #8a6540; stroke: #5d5233; stroke-width: 3 }
+.shadow { fill: #14200f66; filter: blur(5px) }
 
 .arrow, .padlock { transition: opacity 0.25s }
 .arrow, .padlock path { fill: none; stroke-linecap: round; stroke-linejoin: round }

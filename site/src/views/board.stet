@@ -1,42 +1,54 @@
 // The map in its wooden tray. Its children are laid over it.
 import ../grid { Cell, Row, column_count, row_count }
-import ../railway { Railway }
+import ../landscape { Drift }
 import ../scene { Piece, Scene, middle_of }
+import ../tile { Station }
 import ./tile_art { TileArt }
 import ./train_art { Train }
 
-pub view Board(railway: Railway, scene: Scene, children: view()) {
+pub view Board(drifts: List<Drift>, shown: Scene, children: view()) {
   <div class="board">
     <svg viewBox="-56 -18 812 636" aria-hidden="true">
       <rect class="tray" x="-56" y="-18" width="812" height="636" rx="24"/>
       <rect class="soil" x="-4" y="-4" width="708" height="608" rx="10"/>
-      for row in 0..row_count { <RowSign railway={railway} row={row}/> }
-      for piece in scene.pieces key piece.tile.id { <PlacedTile piece={piece} scene={scene}/> }
-      <Train cars={scene.cars} aboard={scene.aboard()}/>
+      for row in 0..row_count {
+        <RowSign row={row} goes_west={drifts[row] == :west} is_held={shown.held_rows.has(row)}/>
+      }
+      for piece in shown.pieces key piece.tile.id {
+        <PlacedTile piece={piece} waiting={shown.waiting}/>
+      }
+      <Train cars={shown.cars} aboard={shown.aboard()}/>
     </svg>
     children()
   </div>
 }
 
-view PlacedTile(piece: Piece, scene: Scene) {
+view PlacedTile(piece: Piece, waiting: List<Station>) {
   <g
     class="tile"
     data-tile={piece.tile.id}
     transform="translate({piece.at.x.to_fixed(1)} {piece.at.y.to_fixed(1)})"
   >
-    <TileArt tile={piece.tile} waiting={scene.waiting}/>
+    if piece.lift > 0.0 {
+      <rect class="shadow" x="-49" y="-49" width="98" height="98" rx="7" opacity={piece.lift}/>
+    }
+    <g transform="translate(0 {piece.lift * -22.0}) scale({1.0 + piece.lift * 0.16})">
+      if piece.lift > 0.0 {
+        <rect class="underside" x="-49" y="-49" width="98" height={98.0 + piece.lift * 9.0} rx="7"/>
+      }
+      <TileArt tile={piece.tile} waiting={waiting}/>
+    </g>
   </g>
 }
 
 // An arrow at a row's far end shows which way it slides. While the train holds the row, there's a
 // padlock at the other end.
-view RowSign(railway: Railway, row: Row) {
-  goes_west = railway.land.drifts[row] == :west
+view RowSign(row: Row, goes_west: Bool, is_held: Bool) {
   middle = middle_of(Cell(row, column_count / 2))
 
   <g
     class="row-sign"
-    class.held={railway.holds(row)}
+    class.held={is_held}
     transform="translate({middle.x} {middle.y}) scale({if goes_west { 1 } else { -1 }} 1)"
   >
     <path class="arrow" d="M379 -11 l-10 11 l10 11 M391 -11 l-10 11 l10 11"/>

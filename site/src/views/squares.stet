@@ -15,8 +15,8 @@ view Square(cell: Cell) {
   <button
     id="square-{cell.index()}"
     class="plain square"
-    class.open={railway.refusal(cell) is none}
-    class.site={railway.site() == cell and not railway.is_complete()}
+    class.open={not play.is_moving and railway.refusal(cell) is none}
+    class.site={not play.is_moving and railway.site() == cell and not railway.is_complete()}
     aria-label={words.describe(railway, cell)}
     on.click={play.pull(cell)}
   ></button>

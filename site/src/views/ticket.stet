@@ -1,15 +1,16 @@
 // The ticket beside the map, which says who's waiting and how the journey is going.
 import icons { Icon }
 import ../play
+import ../progress
 import ../tile { Station }
 import ./tile_art { Passenger }
 
-pub view Ticket(label: Str, title: Str, advice: Str) {
+pub view Ticket() {
   <section class="ticket" aria-label="Ticket">
     <header>
-      <p class="label">{label}</p>
-      <h2>{title}</h2>
-      <p class="advice">{advice}</p>
+      <p class="label">{play.outing.label}</p>
+      <h2>{play.outing.title}</h2>
+      <p class="advice">{play.outing.advice}</p>
     </header>
     <ul class="stops">
       for station in play.shown.stations() {
@@ -19,6 +20,9 @@ pub view Ticket(label: Str, title: Str, advice: Str) {
     <dl class="tally">
       <div><dt>"Pulls"</dt><dd id="pulls">"{play.game.pulls}"</dd></div>
       <div><dt>"Par"</dt><dd id="par">"{play.game.puzzle.par()}"</dd></div>
+      if play.outing.place is :chapter(number) and progress.best(number) is some(best) {
+        <div><dt>"Your best"</dt><dd id="best">"{best}"</dd></div>
+      }
     </dl>
   </section>
 }

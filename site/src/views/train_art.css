@@ -12,3 +12,14 @@
 .benches { stroke: #d3ad7a; stroke-width: 4; stroke-linecap: round }
 .shoulders { fill: var(--station) }
 .head { fill: #f0c5a0 }
+
+.puff { fill: #fff; opacity: 0; transform-origin: 23px 0 }
+
+@media (prefers-reduced-motion: no-preference) {
+  .puff { animation: puff 2.4s ease-out infinite }
+}
+
+@keyframes puff {
+  from { opacity: 0.8; scale: 0.5 }
+  to { opacity: 0; scale: 1.9; translate: -34px -26px }
+}

@@ -42,6 +42,9 @@ view Engine() {
   <circle class="brass" cx="23" r="8.5"/>
   <circle class="iron" cx="23" r="6"/>
   <circle class="lamp" cx="38" r="3.5"/>
+  for puff in 0..3 {
+    <circle class="puff" cx="23" r="7" style.animation-delay="{puff * -800}ms"/>
+  }
 }
 
 view Coach(riders: List<Station>) {

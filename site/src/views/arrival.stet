@@ -1,0 +1,42 @@
+// The card that's laid over the map when everyone is aboard.
+import icons { Icon }
+import ../atlas
+import ../game { stars_for }
+import ../grid { row_count }
+import ../outing { Place }
+import ../play
+import ./stars { Stars }
+
+pub view Arrival() {
+  pulls = play.game.pulls
+  par = play.game.puzzle.par()
+
+  // The card keeps to the half of the map that the engine isn't in.
+  <section
+    class="arrival"
+    class.high={play.game.railway.engine().cell.row >= row_count / 2}
+    aria-label="Journey complete"
+  >
+    <div class="award"><Stars count={stars_for(pulls, par)}/></div>
+    <div class="words">
+      <h2>"All aboard!"</h2>
+      <p class="verdict">{verdict(pulls, par)}</p>
+    </div>
+    <div class="choices">
+      if play.outing.place is :chapter(number) and number < atlas.chapters.size {
+        <a class="button primary" href={Place.chapter(number + 1).address()} autofocus>
+          "Next map"<Icon name={icons.arrow_right}/>
+        </a>
+      }
+      <button on.click={play.start_over()}>"Play it again"</button>
+    </div>
+  </section>
+}
+
+fn verdict(pulls: Int, par: Int) -> Text {
+  if pulls <= par {
+    "{pulls} pulls, and it can't be done in fewer."
+  } else {
+    "{pulls} pulls. It can be done in {par}."
+  }
+}

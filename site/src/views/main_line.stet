@@ -1,0 +1,30 @@
+// The maps, as stops along a railway diagram.
+import ../atlas
+import ../outing { Place }
+import ../play
+import ../progress
+import ./stars { Stars }
+
+pub view MainLine() {
+  <nav aria-label="Maps">
+    for index, chapter in atlas.chapters key index {
+      <MapLink number={index + 1} title={chapter.title}/>
+    }
+  </nav>
+}
+
+view MapLink(number: Int, title: Str) {
+  place = Place.chapter(number)
+  stars = progress.stars(number)
+
+  <a
+    href={place.address()}
+    class.finished={stars > 0}
+    aria-current={if play.outing.place == place { "page" }}
+    aria-label="Map {number}, {title}{if stars > 0 { ", {stars} of 3 stars" } else { "" }}"
+    data-tip={title}
+  >
+    <span class="dot">"{number}"</span>
+    <Stars count={stars}/>
+  </a>
+}
