@@ -111,3 +111,28 @@ test "a dead end is explained, and Undo is urged" {
     == "The train ran 1 tile. It has come to the edge of the map. Undo a pull, or start over."
   expect tab.texts(css(".urged")) == ["Undo"] and tab.count(css(".open")) == 0
 }
+
+test "pointing at a tile shows where it would go, and what would slide" {
+  tab = open_tab("/?map=6")
+  tab.hover(square("b4"))
+  expect tab.attribute(css(".ghost-track"), "transform") == "translate(250 450)"
+  expect tab.attribute(css(".shove"), "transform") == "translate(100 350) scale(1 1)"
+  expect tab.attribute(css(".filler"), "transform") == "translate(-29 350) scale(0.44)"
+  tab.hover(square("f3"))
+  expect tab.count(css(".shove")) == 1 and tab.count(css(".filler .tuft")) > 0
+  expect tab.attribute(css(".shove"), "transform") == "translate(600 250) scale(-1 1)"
+  tab.hover(square("e4"))
+  expect tab.count(css(".shove")) == 4
+  tab.hover(square("b1"))
+  expect tab.count(css(".preview")) == 0 and pulls(tab) == "0"
+}
+
+test "the arrow keys go around the map and stop at its edge, and Enter pulls" {
+  tab = open_tab("/")
+  tab.focus(square("d3"))
+  for key in ["up", "up", "up", "left", "down"] { tab.press(key) }
+  expect tab.is_focused(square("c2")) and tab.count(css(".preview")) == 1
+  expect tab.attribute(css(".square[tabindex='0']"), "id") == "square-9"
+  tab.press("enter")
+  expect pulls(tab) == "1"
+}

@@ -37,6 +37,11 @@ pub fn Landscape.before_slide(self, cell: Cell, gap: Cell) -> Cell {
   }
 }
 
+// The cells whose tiles move a step when the row of `gap` slides shut.
+pub fn Landscape.sliding(self, gap: Cell) -> List<Cell> {
+  all_cells.filter(cell => cell != gap and @before_slide(cell, gap) != cell)
+}
+
 // The tile that has to make room at `site`. The row slides first, so it may not be there yet.
 pub fn Landscape.displaced(self, gap: Cell, site: Cell) -> read Tile {
   @at(@before_slide(site, gap))

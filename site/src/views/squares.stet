@@ -1,23 +1,71 @@
-// A button over each square of the map.
-import ../grid { Cell, all_cells }
+// A button over each square of the map. They make one stop for Tab, and the arrow keys go between
+// them.
+import ../grid { Cell, Side, all_cells }
 import ../play
 import ../words
+import ./preview { Preview }
+
+// The square that Tab comes to.
+var cursor = Cell(2, 3)
+
+pub fn focus_map() { Window.focus(id_of(@cursor)) }
+
+fn id_of(cell: Cell) -> HtmlName { "square-{cell.index()}" }
+
+table side_for(key: Str) -> Side? {
+  "ArrowUp"    => :north
+  "ArrowRight" => :east
+  "ArrowDown"  => :south
+  "ArrowLeft"  => :west
+  else         => none
+}
+
+fn move_cursor(event: KeyEvent) {
+  side = side_for(event.key) else return
+  if event.alt or event.meta { return }  // With these, an arrow is the browser's Back or Forward.
+  event.prevent_default()
+  if @cursor.beside(side) is some(next) { Window.focus(id_of(next)) }
+}
+
+fn is_open(cell: Cell) -> Bool {
+  not play.is_moving and play.game.railway.refusal(cell) is none
+}
 
 pub view Squares() {
-  <div class="squares" role="group" aria-label="The map">
-    for cell in all_cells key cell.index() { <Square cell={cell}/> }
+  // The square that the pointer or the focus last came to.
+  var aim: Cell? = none
+
+  <div
+    class="squares"
+    role="group"
+    aria-label="The map"
+    on.keydown={move_cursor(event)}
+    on.pointerleave={@aim = none}
+  >
+    for cell in all_cells key cell.index() { <Square cell={cell} on.aim={@aim = value}/> }
+    if @aim is some(gap) and is_open(gap) { <Preview railway={play.game.railway} gap={gap}/> }
   </div>
 }
 
-view Square(cell: Cell) {
+view Square(cell: Cell, on.aim: Cell?) {
   railway = play.game.railway
 
   <button
-    id="square-{cell.index()}"
+    id={id_of(cell)}
     class="plain square"
-    class.open={not play.is_moving and railway.refusal(cell) is none}
+    class.open={is_open(cell)}
     class.site={not play.is_moving and railway.site() == cell and not railway.is_complete()}
+    tabindex={if cell == @cursor { 0 } else { -1 }}
     aria-label={words.describe(railway, cell)}
-    on.click={play.pull(cell)}
+    on.pointerenter={on.aim(cell)}
+    on.focus={
+      @cursor = cell
+      on.aim(cell)
+    }
+    on.blur={on.aim(none)}
+    on.click={
+      on.aim(none)
+      play.pull(cell)
+    }
   ></button>
 }

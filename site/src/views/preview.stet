@@ -1,0 +1,40 @@
+// Shows what a pull would do: where the track goes, what slides, and what fills the far end.
+import ../grid { Cell }
+import ../railway { Railway }
+import ../scene { middle_of }
+import ./tile_art { TileArt }
+
+pub view Preview(railway: Railway, gap: Cell) {
+  site = railway.site() else return
+  land = railway.land
+  direction = if land.drifts[gap.row] == :west { -1.0 } else { 1.0 }
+  far_end = middle_of(land.far_end(gap.row))
+
+  <svg class="preview" viewBox="0 0 700 600" aria-hidden="true">
+    <g class="ghost-track" transform="translate({middle_of(site).x} {middle_of(site).y})">
+      <TileArt tile={land.at(gap)} waiting={railway.waiting}/>
+    </g>
+
+    // Each arrow sits on the edge that its tile would cross.
+    for cell in land.sliding(gap) key cell.index() {
+      middle = middle_of(cell)
+      <g
+        class="shove"
+        transform="translate({middle.x + direction * 50.0} {middle.y}) scale({direction} 1)"
+      >
+        <circle r="14"/>
+        <path d="M-7 0 H7 M1 -6 L7 0 L1 6"/>
+      </g>
+    }
+
+    if land.displaced(gap, site) != land.at(gap) {
+      <g
+        class="filler"
+        transform="translate({far_end.x - direction * 79.0} {far_end.y}) scale(0.44)"
+      >
+        <rect x="-54" y="-54" width="108" height="108" rx="12"/>
+        <TileArt tile={land.displaced(gap, site)} waiting={railway.waiting}/>
+      </g>
+    }
+  </svg>
+}
