@@ -7,6 +7,7 @@ import ./motion { Motion }
 import ./outing { Outing, Place, place_in }
 import ./progress
 import ./scene { at_rest }
+import ./solver
 import ./stage
 import ./words
 
@@ -19,11 +20,18 @@ var history = History<Game>.new()
 // The line under the map.
 pub var news: Text = opening_news
 
+// The tile that a hint, or the replay, is pointing out.
+pub var hint: Cell? = none
+
+// Whether the latest pull was the replay's, which earns no stars.
+pub var is_demonstration = false
+
 pub live shown = stage.frame else at_rest(@game.railway)
-pub live is_moving = stage.frame is not none
+pub live is_moving = stage.frame is not none or replay.running
 pub live is_stuck = not @is_moving and @game.is_stuck()
 pub live has_arrived = not @is_moving and @game.railway.is_complete()
 pub live can_undo = @history.can_undo()
+pub live can_ask_for_hint = not @is_moving and not @game.railway.is_complete()
 
 // An address that names no map leads to the first one that's still to be finished.
 fn wanted_place() -> Place {
@@ -45,6 +53,27 @@ task follow_address {
 pub action pull(gap: Cell) {
   skip if running
 
+  if replay.running { return }
+  if not @game.railway.is_complete() { @is_demonstration = false }
+  await make_move(gap)
+}
+
+pub action replay() {
+  skip if running
+
+  pull.stop()
+  reset()
+  @is_demonstration = true
+  @news = "This is the recorded journey."
+  for gap in copy @outing.puzzle.journey {
+    await sleep(300ms)
+    @hint = gap
+    await sleep(900ms)
+    await make_move(gap)
+  }
+}
+
+fn make_move(gap: Cell) {
   before = copy @game
   move = @game.pull(gap) catch refusal {
     @news = words.explain(refusal, before.railway, gap)
@@ -52,13 +81,30 @@ pub action pull(gap: Cell) {
   }
 
   @history.record(before)
+  @hint = none
   @news = ""
-  if @game.railway.is_complete() and @outing.place is :chapter(number) {
-    progress.record(number, @game.pulls)
-  }
-
+  save_if_won()
   await stage.show(Motion { before: before.railway, move, after: @game.railway })
   @news = words.report(move, before.railway, @game)
+}
+
+fn save_if_won() {
+  if @is_demonstration or not @game.railway.is_complete() { return }
+  if @outing.place is :chapter(number) { progress.record(number, @game.pulls) }
+}
+
+// The search has a limit, since each further pull makes it several times slower.
+pub fn ask_for_hint() {
+  if not @can_ask_for_hint { return }
+  most_pulls = @outing.puzzle.par() + 1
+  journey = solver.shortest_journey(@game.railway, most_pulls)
+  @hint = journey?.first()
+  @news = words.advise(journey, most_pulls)
+}
+
+pub fn stop_replay() {
+  interrupt()
+  @news = "The replay is stopped. You can take it from here."
 }
 
 pub fn undo() {
@@ -70,6 +116,12 @@ pub fn undo() {
 
 pub fn start_over() {
   interrupt()
+  reset()
+}
+
+fn reset() {
+  stage.clear()
+  @hint = none
   @game = Game(@outing.puzzle)
   @history.clear()
   @news = opening_news
@@ -77,5 +129,7 @@ pub fn start_over() {
 
 fn interrupt() {
   pull.stop()
+  replay.stop()
   stage.clear()
+  @hint = none
 }

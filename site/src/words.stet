@@ -83,3 +83,11 @@ fn dead_end(railway: Railway) -> Text {
     "It can't get past {the(ahead)}."
   }
 }
+
+// `journey` is the shortest way to finish, if there's one of `most_pulls` or fewer.
+pub fn advise(journey: List<Cell>?, most_pulls: Int) -> Text {
+  pulls = journey
+    else return "There's no way to finish from here within {most_pulls} pulls. Undo one, and ask again."
+
+  "Pull the marked tile, at {place_of(pulls[0])}. You can finish in {pulls.size.with_noun("pull", "pulls")}."
+}

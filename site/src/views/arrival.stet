@@ -7,30 +7,44 @@ import ../outing { Place }
 import ../play
 import ./stars { Stars }
 
+// The card keeps to the half of the map that the engine isn't in.
 pub view Arrival() {
-  pulls = play.game.pulls
-  par = play.game.puzzle.par()
-
-  // The card keeps to the half of the map that the engine isn't in.
   <section
     class="arrival"
     class.high={play.game.railway.engine().cell.row >= row_count / 2}
     aria-label="Journey complete"
   >
-    <div class="award"><Stars count={stars_for(pulls, par)}/></div>
-    <div class="words">
-      <h2>"All aboard!"</h2>
-      <p class="verdict">{verdict(pulls, par)}</p>
-    </div>
-    <div class="choices">
-      if play.outing.place is :chapter(number) and number < atlas.chapters.size {
-        <a class="button primary" href={Place.chapter(number + 1).address()} autofocus>
-          "Next map"<Icon name={icons.arrow_right}/>
-        </a>
-      }
-      <button on.click={play.start_over()}>"Play it again"</button>
-    </div>
+    if play.is_demonstration { <Invitation/> } else { <Award/> }
   </section>
+}
+
+view Invitation() {
+  <div class="words">
+    <h2>"That's how it's done"</h2>
+    <p class="verdict">"The recorded journey takes {play.game.pulls} pulls."</p>
+  </div>
+  <div class="choices">
+    <button class="primary" autofocus on.click={play.start_over()}>"Now you try"</button>
+  </div>
+}
+
+view Award() {
+  pulls = play.game.pulls
+  par = play.game.puzzle.par()
+
+  <div class="award"><Stars count={stars_for(pulls, par)}/></div>
+  <div class="words">
+    <h2>"All aboard!"</h2>
+    <p class="verdict">{verdict(pulls, par)}</p>
+  </div>
+  <div class="choices">
+    if play.outing.place is :chapter(number) and number < atlas.chapters.size {
+      <a class="button primary" href={Place.chapter(number + 1).address()} autofocus>
+        "Next map"<Icon name={icons.arrow_right}/>
+      </a>
+    }
+    <button on.click={play.start_over()}>"Play it again"</button>
+  </div>
 }
 
 fn verdict(pulls: Int, par: Int) -> Text {

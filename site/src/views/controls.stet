@@ -9,5 +9,15 @@ pub view Controls() {
     <button disabled={not play.can_undo} on.click={play.start_over()}>
       <Icon name={icons.rotate_ccw}/>"Start over"
     </button>
+    <button disabled={not play.can_ask_for_hint} on.click={play.ask_for_hint()}>
+      <Icon name={icons.lightbulb}/>"Hint"
+    </button>
+    <button on.click={if play.replay.running { play.stop_replay() } else { play.replay() }}>
+      if play.replay.running {
+        <Icon name={icons.square}/>"Stop"
+      } else {
+        <Icon name={icons.play}/>"Show me"
+      }
+    </button>
   </div>
 }

@@ -20,10 +20,10 @@ pub view Preview(railway: Railway, gap: Cell) {
       middle = middle_of(cell)
       <g
         class="shove"
-        transform="translate({middle.x + direction * 50.0} {middle.y}) scale({direction} 1)"
+        transform="translate({middle.x + direction * 50.0} {middle.y + 34.0}) scale({direction} 1)"
       >
-        <circle r="14"/>
-        <path d="M-7 0 H7 M1 -6 L7 0 L1 6"/>
+        <circle r="12"/>
+        <path d="M-6 0 H6 M1 -5 L6 0 L1 5"/>
       </g>
     }
 

@@ -25,6 +25,24 @@
   box-shadow: inset 0 0 0 0.45cqw #ffe066, inset 0 0 2.4cqw #fff3b0, 0 0 1.4cqw #ffd83d;
 }
 
+.open:hover { box-shadow: inset 0 0 0 0.6cqw #fff, inset 0 0 3cqw #fff, 0 0 2cqw #ffd83d }
+
+.hinted::before {
+  content: "";
+  position: absolute;
+  inset: -5%;
+  z-index: 1;
+  border: 0.8cqw solid #e5322a;
+  border-radius: 16%;
+  box-shadow: 0 0 0 0.3cqw #fff, inset 0 0 0 0.3cqw #fff;
+}
+
+@media (prefers-reduced-motion: no-preference) {
+  .hinted::before { animation: beckon 0.6s ease-in-out infinite alternate }
+}
+
+@keyframes beckon { to { scale: 1.07 } }
+
 .site::after {
   content: "";
   position: absolute;

@@ -31,6 +31,10 @@ fn is_open(cell: Cell) -> Bool {
   not play.is_moving and play.game.railway.refusal(cell) is none
 }
 
+fn previewed(aim: Cell?) -> Cell? {
+  if aim is some(cell) and is_open(cell) { cell } else { play.hint }
+}
+
 pub view Squares() {
   // The square that the pointer or the focus last came to.
   var aim: Cell? = none
@@ -43,7 +47,7 @@ pub view Squares() {
     on.pointerleave={@aim = none}
   >
     for cell in all_cells key cell.index() { <Square cell={cell} on.aim={@aim = value}/> }
-    if @aim is some(gap) and is_open(gap) { <Preview railway={play.game.railway} gap={gap}/> }
+    if previewed(@aim) is some(gap) { <Preview railway={play.game.railway} gap={gap}/> }
   </div>
 }
 
@@ -53,6 +57,7 @@ view Square(cell: Cell, on.aim: Cell?) {
   <button
     id={id_of(cell)}
     class="plain square"
+    class.hinted={play.hint == cell}
     class.open={is_open(cell)}
     class.site={not play.is_moving and railway.site() == cell and not railway.is_complete()}
     tabindex={if cell == @cursor { 0 } else { -1 }}

@@ -1,0 +1,73 @@
+import test_tabs { css, open_tab, wait }
+import ./player { drawn_at, news, pull, pulls, square }
+
+with test_tabs
+
+test "following the hints wins each map at par" {
+  set_time_limit(120s)
+  number = each(1..=12)
+  tab = open_tab("/?map={number}")
+  tab.set_frame_rate(4)
+  for _ in 0..[2, 3, 3, 5, 4, 5, 5, 6, 6, 7, 8, 8][number - 1] {
+    tab.click("Hint")
+    tab.click(css(".hinted"))
+    wait(5s)
+  }
+
+  expect tab.count(css(".arrival .lit")) == 3 and tab.is_disabled("Hint")
+  expect tab.count(css(".stop")) == tab.count(css(".stop.served"))
+}
+
+test "a hint is for the map as it now stands, and goes when that changes" {
+  tab = open_tab("/?map=3")
+  pull(tab, "e3 g1 b6")
+  tab.click("Hint")
+  expect news(tab) == "Pull the marked tile, at row 2, column 5. You can finish in 1 pull."
+  expect tab.attribute(css(".hinted"), "id") == "square-11"
+  tab.click("Undo")
+  expect tab.count(css(".hinted")) == 0
+}
+
+test "a hint says so when it finds no way to finish" {
+  tab = open_tab("/?map=2")
+  pull(tab, "f6 e1 d2")
+  tab.click("Hint")
+  expect news(tab) == "There's no way to finish from here within 4 pulls. Undo one, and ask again."
+  expect tab.count(css(".hinted")) == 0
+}
+
+test "the recorded journey plays from the start, ignores clicks, and earns no stars" {
+  tab = open_tab("/?map=2")
+  tab.click(square("f6"))
+  wait(200ms)
+  tab.click("Show me")
+  expect pulls(tab) == "0"
+  tab.click(square("f6"))
+  wait(15s)
+  pull(tab, "a1")
+  expect tab.texts(css(".verdict")) == ["The recorded journey takes 3 pulls."]
+  expect tab.texts(css(".stop .count")) == ["2 aboard"] and tab.count(css(".lit")) == 0
+  tab.click("Now you try")
+  pull(tab, "e1 d6 b1")
+  expect tab.count(css(".arrival .lit")) == 3
+}
+
+test "the player can stop the replay and take over" {
+  tab = open_tab("/")
+  tab.click("Show me")
+  wait(1500ms)
+  tab.click("Stop")
+  wait(10s)
+  expect pulls(tab) == "1" and drawn_at(tab, 9) == "translate(250.0 250.0)"
+  pull(tab, "e5")
+  expect tab.is_visible("All aboard!")
+}
+
+test "the replay doesn't follow the player to another map" {
+  tab = open_tab("/")
+  tab.click("Show me")
+  wait(500ms)
+  tab.click("Map 2, Round the Bend")
+  wait(10s)
+  expect pulls(tab) == "0" and tab.count(css(".hinted")) == 0 and tab.is_visible("Show me")
+}
