@@ -36,6 +36,12 @@ html, body, .page { background: var(--baize) }
 .masthead { display: flex; align-items: center; gap: 0.25rem 1.5rem; min-height: 5.25rem }
 .masthead h1 { margin: 0; font-size: 2rem; font-style: italic; white-space: nowrap }
 
+.tools { display: flex; gap: 0.4rem; margin-left: auto }
+
+/* The buttons that sit straight on the baize. */
+.tools button, .controls button { border: 1px solid #ffffff30; background: #ffffff14; color: var(--paper) }
+:is(.tools, .controls) button:hover:enabled { background: #ffffff29 }
+
 .table {
   display: grid;
   grid-template-columns: minmax(0, 1fr) var(--panel-width);

@@ -1,3 +1,4 @@
+import icons { Icon }
 import widgets/tooltips { Tooltips }
 import ./play
 import ./views/arrival { Arrival }
@@ -13,6 +14,11 @@ view Page() {
     <header class="masthead">
       <h1>"Borrowed Track"</h1>
       <MainLine/>
+      <div class="tools">
+        <button data-tip="Play a newly made map" on.click={play.explore()}>
+          <Icon name={icons.compass}/><span class="caption">"Uncharted"</span>
+        </button>
+      </div>
     </header>
     <main class="table">
       <div class="play-area">

@@ -4,7 +4,7 @@ import extra/undo { History }
 import ./game { Game }
 import ./grid { Cell }
 import ./motion { Motion }
-import ./outing { Outing, Place, place_in }
+import ./outing { Outing, Place, last_seed, place_in }
 import ./progress
 import ./scene { at_rest }
 import ./solver
@@ -35,7 +35,8 @@ pub live can_ask_for_hint = not @is_moving and not @game.railway.is_complete()
 
 // An address that names no map leads to the first one that's still to be finished.
 fn wanted_place() -> Place {
-  place_in(router.query("map")) else :chapter(progress.first_unfinished() else 1)
+  named = place_in(router.query("map"), router.query("uncharted"))
+  named else :chapter(progress.first_unfinished() else 1)
 }
 
 task follow_address {
@@ -47,6 +48,10 @@ task follow_address {
     @outing = Outing(place)
     start_over()
   }
+}
+
+pub fn explore() {
+  router.push(Place.uncharted(1 + Random.below(last_seed)).address())
 }
 
 // A click during a move is ignored, since the tile under the pointer isn't where it will end up.

@@ -71,3 +71,22 @@ test "the replay doesn't follow the player to another map" {
   wait(10s)
   expect pulls(tab) == "0" and tab.count(css(".hinted")) == 0 and tab.is_visible("Show me")
 }
+
+test "an uncharted map can be shared by its address, and won" {
+  set_time_limit(120s)
+  tab = open_tab("/")
+  tab.click("Uncharted")
+  expect tab.address().starts_with("/?uncharted=")
+  friend = open_tab(tab.address(), browser: "friend")
+  expect friend.screen() == tab.screen()
+  tab.set_frame_rate(4)
+  while tab.is_enabled("Hint") {
+    tab.click("Hint")
+    tab.click(css(".hinted"))
+    wait(8s)
+  }
+
+  expect tab.count(css(".arrival .lit")) == 3 and tab.count(css("nav .lit")) == 0
+  tab.click("A new map")
+  expect tab.address() != friend.address() and pulls(tab) == "0"
+}

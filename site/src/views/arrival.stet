@@ -42,6 +42,10 @@ view Award() {
       <a class="button primary" href={Place.chapter(number + 1).address()} autofocus>
         "Next map"<Icon name={icons.arrow_right}/>
       </a>
+    } else {
+      <button class="primary" autofocus on.click={play.explore()}>
+        <Icon name={icons.compass}/>"A new map"
+      </button>
     }
     <button on.click={play.start_over()}>"Play it again"</button>
   </div>
