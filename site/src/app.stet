@@ -1,25 +1,35 @@
-import icons { Icon }
+import widgets/shortcuts { Listener }
 import widgets/tooltips { Tooltips }
+import ./commands { Order, commands }
 import ./play
 import ./views/arrival { Arrival }
 import ./views/board { Board }
 import ./views/controls { Controls }
-import ./views/main_line { MainLine }
-import ./views/squares { Squares }
+import ./views/help { Help }
+import ./views/masthead { Masthead }
+import ./views/squares { Squares, focus_map }
 import ./views/ticket { Ticket }
+
+var shows_help = false
+var listener = Listener()
+
+fn obey(order: Order) {
+  match order {
+    :undo => play.undo()
+    :start_over => play.start_over()
+    :hint => play.ask_for_hint()
+    :focus_map => focus_map()
+    :help => @shows_help = true
+  }
+}
 
 view Page() {
   <title>"{play.outing.title} · Borrowed Track"</title>
-  <div class="page light">
-    <header class="masthead">
-      <h1>"Borrowed Track"</h1>
-      <MainLine/>
-      <div class="tools">
-        <button data-tip="Play a newly made map" on.click={play.explore()}>
-          <Icon name={icons.compass}/><span class="caption">"Uncharted"</span>
-        </button>
-      </div>
-    </header>
+  <div
+    class="page light"
+    on.keydown={if @listener.press(event, commands) is some(order) { obey(order) }}
+  >
+    <Masthead on.help={@shows_help = true}/>
     <main class="table">
       <div class="play-area">
         <Board key={play.outing.place} drifts={play.game.railway.land.drifts} shown={play.shown}>
@@ -33,6 +43,7 @@ view Page() {
         <Controls/>
       </div>
     </main>
+    if @shows_help { <Help on.close={@shows_help = false}/> }
     <Tooltips/>
   </div>
 }

@@ -136,3 +136,26 @@ test "the arrow keys go around the map and stop at its edge, and Enter pulls" {
   tab.press("enter")
   expect pulls(tab) == "1"
 }
+
+test "the shortcuts do what the help says" {
+  tab = open_tab("/")
+  pull(tab, "c2 e5")
+  tab.press("z")
+  expect pulls(tab) == "1"
+  tab.press("h")
+  expect tab.attribute(css(".hinted"), "id") == "square-32"
+  tab.press("r")
+  expect pulls(tab) == "0"
+  tab.press("m")
+  expect tab.is_focused(square("e5"))
+}
+
+test "the game hears no keys while the help is open" {
+  tab = open_tab("/")
+  pull(tab, "c2")
+  tab.press("?")
+  expect tab.count(css("dialog li")) == 4
+  tab.press("z")
+  tab.click("Back to the train")
+  expect tab.count(css("dialog")) == 0 and pulls(tab) == "1"
+}

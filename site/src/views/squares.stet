@@ -62,7 +62,7 @@ view Square(cell: Cell, on.aim: Cell?) {
     class.site={not play.is_moving and railway.site() == cell and not railway.is_complete()}
     tabindex={if cell == @cursor { 0 } else { -1 }}
     aria-label={words.describe(railway, cell)}
-    on.pointerenter={on.aim(cell)}
+    on.pointerenter={if not event.touch { on.aim(cell) }}
     on.focus={
       @cursor = cell
       on.aim(cell)

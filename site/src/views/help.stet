@@ -1,0 +1,50 @@
+// How to play, with a picture for each rule.
+import widgets/dialog { Dialog }
+import widgets/shortcuts
+import ../commands { commands }
+import ../tile { Station, Terrain, Tile }
+import ./tile_art { TileArt }
+
+pub view Help(on.close) {
+  <Dialog class="help" aria-label="How to play" on.close={on.close()}>
+    <h2 tabindex="-1" autofocus>"How to play"</h2>
+    <ol>
+      <Rule title="Borrow a rail." tiles={[:track(:across), :track(:south_west)]}>
+        "Choose a glowing tile. It's laid before the engine, just as it lies, and the train runs on "
+        "for as long as the rails join."
+      </Rule>
+      <Rule title="Its row slides shut." tiles={[:ground(:pasture), :ground(:wood)]}>
+        "The tiles between the gap and the row's arrow move along one. The ground that was before "
+        "the engine fills the far end. A row that the train is on can't slide."
+      </Rule>
+      <Rule title="Mind the water." tiles={[:lake, :bridge]}>
+        "Lakes, rivers, bridges and stations slide with their rows, but you can't borrow them or "
+        "build on them."
+      </Rule>
+      <Rule
+        title="Collect everyone."
+        tiles={[:track(:south_east), :station(:alder, is_upright: false)]}
+      >
+        "Drive through every station. Par is the fewest pulls that will do it, and earns three stars."
+      </Rule>
+    </ol>
+    <details>
+      <summary>"Keyboard shortcuts"</summary>
+      <shortcuts.Sheet commands={commands}/>
+    </details>
+    <button class="primary" on.click={on.close()}>"Back to the train"</button>
+  </Dialog>
+}
+
+view Rule(title: Str, tiles: List<Terrain>, children: view()) {
+  <li>
+    <svg viewBox="-50 -50 200 100" aria-hidden="true">
+      for place, terrain in tiles key place {
+        <g transform="translate({place * 100} 0)">
+          <TileArt tile={Tile { id: place, terrain }} waiting={[Station.alder]}/>
+        </g>
+      }
+    </svg>
+    <p><strong>{title}</strong>" " children()</p>
+  </li>
+}
