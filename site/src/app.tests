@@ -159,3 +159,11 @@ test "the game hears no keys while the help is open" {
   tab.click("Back to the train")
   expect tab.count(css("dialog")) == 0 and pulls(tab) == "1"
 }
+
+test "the sound stays off once it's turned off" {
+  tab = open_tab("/")
+  expect tab.attribute("Sound", "aria-pressed") == "true"
+  tab.click("Sound")
+  tab.reload()
+  expect tab.attribute("Sound", "aria-pressed") == "false"
+}

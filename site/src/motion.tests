@@ -43,3 +43,15 @@ test "the train stands still until every tile is down, and then never jumps" {
     }
   }
 }
+
+test "each tile is heard to land once, and a bell rings for each station that's served" {
+  for motion in recorded_motions() {
+    var cues = List<Cue>()
+    for frame in 0..100 {
+      cues += motion.cues(F64(frame) / 20.0, F64(frame + 1) / 20.0)
+    }
+
+    expect cues.filter(cue => cue is :clack | :thud) == [Cue.clack, Cue.thud]
+    expect cues.count(cue => cue == :bell) == motion.before.waiting.size - motion.after.waiting.size
+  }
+}

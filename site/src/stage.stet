@@ -1,19 +1,26 @@
 // Plays a move out, frame by frame.
 import ./motion { Motion }
 import ./scene { Scene }
+import ./sound
 
 // This is none while everything is at rest.
 pub var frame: Scene? = none
 
 pub fn show(motion: Motion) {
-  if Window.matches_media("(prefers-reduced-motion: reduce)") { return }
+  sound.make(:lift)
+  if not Window.matches_media("(prefers-reduced-motion: reduce)") { await animate(motion) }
+  if motion.after.is_complete() { sound.make(:whistle) }
+}
+
+fn animate(motion: Motion) {
   @frame = motion.scene(0.0)
-  var seconds = 0.0, last_time = await Window.next_frame()
+  start = await Window.next_frame()
+  var seconds = 0.0
   while seconds < motion.run().to {
     @frame = motion.scene(seconds)
-    time = await Window.next_frame()
-    seconds += (time - last_time) / 1000.0
-    last_time = time
+    later = (await Window.next_frame() - start) / 1000.0
+    for cue in motion.cues(seconds, later) { sound.make(cue) }
+    seconds = later
   }
 
   clear()

@@ -1,5 +1,6 @@
 import icons { Icon }
 import ../play
+import ../sound
 import ./main_line { MainLine }
 
 pub view Masthead(on.help) {
@@ -9,6 +10,15 @@ pub view Masthead(on.help) {
     <div class="tools">
       <button data-tip="Play a newly made map" on.click={play.explore()}>
         <Icon name={icons.compass}/>"Uncharted"
+      </button>
+      <button
+        class="icon"
+        aria-label="Sound"
+        aria-pressed={sound.is_on}
+        data-tip="Sound"
+        on.click={sound.toggle()}
+      >
+        <Icon name={if sound.is_on { icons.volume_2 } else { icons.volume_x }}/>
       </button>
       <button class="icon" aria-label="How to play" data-tip="How to play" on.click={on.help()}>
         <Icon name={icons.circle_question_mark}/>
