@@ -167,3 +167,10 @@ test "the sound stays off once it's turned off" {
   tab.reload()
   expect tab.attribute("Sound", "aria-pressed") == "false"
 }
+
+test "no run of clicks and keys makes the page panic or lose a tile" {
+  set_time_limit(120s)
+  tab = open_tab("/?map={each(3, 7, 12)}")
+  tab.run_random_steps(60)
+  expect tab.count(css(".tile")) == 42
+}

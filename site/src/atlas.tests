@@ -3,18 +3,18 @@ import ./solver
 test "no journey is shorter than the recorded one" {
   set_time_limit(120s)
   for chapter in chapters {
-    puzzle = chapter.puzzle
+    puzzle = chapter.puzzle()
     expect solver.shortest_journey(puzzle.start, puzzle.par() - 1) is none
   }
 }
 
 test "the pars are those that a separate program found when the maps were designed" {
-  expect chapters.map(chapter => chapter.puzzle.par()) == [2, 3, 3, 5, 4, 5, 5, 6, 6, 7, 8, 8]
+  expect chapters.map(chapter => chapter.puzzle().par()) == [2, 3, 3, 5, 4, 5, 5, 6, 6, 7, 8, 8]
 }
 
 test "each train begins at the end of its rails" {
   for chapter in chapters {
-    start = chapter.puzzle.start
+    start = chapter.puzzle().start
     expect start.engine().next(start.land) is none
   }
 }

@@ -4,8 +4,8 @@ import ./atlas
 fn recorded_motions() -> List<Motion> {
   var motions = List<Motion>()
   for chapter in atlas.chapters {
-    var railway = copy chapter.puzzle.start
-    for gap in chapter.puzzle.journey {
+    var railway = chapter.puzzle().start
+    for gap in chapter.puzzle().journey {
       before = copy railway
       move = railway.pull(gap) catch _ { panic("a recorded pull is allowed") }
       motions.push(Motion { before, move, after: railway })

@@ -32,7 +32,13 @@ pub fn Outing.new(place: Place) -> Outing {
     :chapter(number) => {
       chapter = atlas.chapters[number - 1]
       label = "Map {number} of {atlas.chapters.size}"
-      Outing { place, label, title: chapter.title, advice: chapter.advice, puzzle: chapter.puzzle }
+      Outing {
+        place,
+        label,
+        title: chapter.title,
+        advice: chapter.advice,
+        puzzle: chapter.puzzle(),
+      }
     }
     :uncharted(seed) => Outing {
       place,

@@ -1,5 +1,5 @@
 import test_tabs { css, open_tab, wait }
-import ./player { drawn_at, news, pull, pulls, square }
+import ./player { drawn_at, hurry, news, pull, pulls, square }
 
 with test_tabs
 
@@ -7,7 +7,7 @@ test "following the hints wins each map at par" {
   set_time_limit(120s)
   number = each(1..=12)
   tab = open_tab("/?map={number}")
-  tab.set_frame_rate(4)
+  hurry(tab)
   for _ in 0..[2, 3, 3, 5, 4, 5, 5, 6, 6, 7, 8, 8][number - 1] {
     tab.click("Hint")
     tab.click(css(".hinted"))
@@ -79,7 +79,7 @@ test "an uncharted map can be shared by its address, and won" {
   expect tab.address().starts_with("/?uncharted=")
   friend = open_tab(tab.address(), browser: "friend")
   expect friend.screen() == tab.screen()
-  tab.set_frame_rate(4)
+  hurry(tab)
   while tab.is_enabled("Hint") {
     tab.click("Hint")
     tab.click(css(".hinted"))

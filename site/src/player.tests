@@ -25,3 +25,9 @@ pub fn drawn_at(tab: BrowserTab, id: Int) -> Text? {
 }
 
 pub fn engine_at(tab: BrowserTab) -> Text? { tab.attribute(css(".car.engine"), "transform") }
+
+// Makes a long game cheap to test. Without sound, it doesn't need a real browser.
+pub fn hurry(tab: BrowserTab) {
+  tab.click("Sound")
+  tab.set_frame_rate(4)
+}

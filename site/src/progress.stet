@@ -15,7 +15,7 @@ pub fn best(number: Int) -> Int? { @saved.value.best.get(number) }
 // This is 0 for a map that hasn't been finished.
 pub fn stars(number: Int) -> Int {
   pulls = best(number) else return 0
-  stars_for(pulls, atlas.chapters[number - 1].puzzle.par())
+  stars_for(pulls, atlas.chapters[number - 1].puzzle().par())
 }
 
 pub fn first_unfinished() -> Int? {

@@ -75,6 +75,19 @@ pub fn Railway.pull(edit self, gap: Cell) -> Move {
     }
   }
 
+  // Only loose track is pulled, never from the train's rows, and it's laid before the engine.
+  claim if succeeds {
+    old @land.at(gap).terrain is :track(_)
+      and (every car in old @train { car.cell.row != gap.row })
+      and old @site() == result.site
+      and @land.at(result.site) == old @land.at(gap)
+  }
+
+  // Water, bridges and stations are never dug up, so none of them fills the far end.
+  claim if succeeds {
+    @land.at(@land.far_end(gap.row)).terrain is :ground(_) | :track(_)
+  }
+
   // Nothing is ever changed under the train.
   claim every car in old @train { @land.at(car.cell) == old @land.at(car.cell) }
 

@@ -1,3 +1,6 @@
+import ./atlas
+import ./grid { all_cells }
+import ./plain_railway
 import ./sketch { Siding }
 
 // The train is in the third row, with its engine in the second column, and faces east.
@@ -104,4 +107,18 @@ test "a sketch is refused if it has a strange mark, or its train is off the rail
   expect sketch.read(junction.replace("T", "?"), siding) is none
   expect sketch.read(junction, Siding { ..siding, cars: 3 }) is none
   expect sketch.read(junction, Siding { ..siding, entry: :north }) is none
+}
+
+test "the rules agree with a plain version, whatever is pulled" (map: u8, choices: List<u8>) {
+  var railway = atlas.chapters[Int(map) % atlas.chapters.size].puzzle().start
+  var plain = plain_railway.from(railway)
+  for choice in choices {
+    open = all_cells.filter(cell => railway.refusal(cell) is none)
+    expect open == all_cells.filter(cell => plain.after(cell.row, cell.column) is not none)
+    if open.is_empty() { return }
+    gap = open[Int(choice) % open.size]
+    _ = railway.pull(gap)
+    plain = plain.after(gap.row, gap.column) else panic("it was allowed just now")
+    expect plain == plain_railway.from(railway)
+  }
 }
