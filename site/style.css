@@ -22,11 +22,14 @@
 
 html, body, .page { background: var(--baize) }
 
+/* The page takes the focus when a focused button goes, which needs no ring. */
+.page:focus { outline: none }
+
 .page {
   --ring: var(--brass);
   --panel-width: 20.5rem;
   /* The board is as wide as it can be without running off the bottom of the window. */
-  --board-width: max(26rem, (100dvh - 10.5rem) * 812 / 636);
+  --board-width: max(32rem, (100dvh - 10.5rem) * 812 / 636);
   max-width: calc(var(--board-width) + var(--panel-width) + 5rem);
   margin-inline: auto;
   padding: 0 1.5rem;
@@ -49,13 +52,19 @@ html, body, .page { background: var(--baize) }
   gap: 2rem;
 }
 
+.play-area { position: relative }
 .side-panel { display: grid; gap: 1rem }
 .news { min-height: 3em; margin: 1.5rem 0 0; line-height: 1.4; text-align: center; text-wrap: balance }
+
+@media (max-width: 64rem) {
+  .masthead { column-gap: 0.75rem }
+  .masthead h1 { font-size: 1.6rem }
+  .tools .caption { display: none }
+}
 
 @media (max-width: 52rem) {
   .page { max-width: 44rem; padding: 0 0.5rem 1.5rem }
   .masthead { flex-wrap: wrap; gap: 0.5rem; padding: 0.6rem 0.25rem 0 }
-  .masthead h1 { font-size: 1.5rem }
   .table { grid-template-columns: minmax(0, 1fr); gap: 0.5rem }
   .side-panel { padding-inline: 0.5rem }
   .side-panel .controls { order: -1 }

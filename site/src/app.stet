@@ -34,9 +34,9 @@ view Page() {
       <div class="play-area">
         <Board key={play.outing.place} drifts={play.game.railway.land.drifts} shown={play.shown}>
           <Squares/>
-          if play.has_arrived { <Arrival/> }
         </Board>
         <p class="news" role="status">{play.news}</p>
+        if play.has_arrived { <Arrival/> }
       </div>
       <div class="side-panel">
         <Ticket/>

@@ -174,3 +174,27 @@ test "no run of clicks and keys makes the page panic or lose a tile" {
   tab.run_random_steps(60)
   expect tab.count(css(".tile")) == 42
 }
+
+test "the page fits the window, and each button lies over its own tile" {
+  tab = open_tab("/?map=12")
+  tab.resize(each(320, 390, 840, 1280), 800)
+  expect not tab.overflows_horizontally(css("html"))
+  for (name, id) in [("a1", 0), ("g6", 41)] {
+    button = tab.bounding_box(square(name))
+    tile = tab.bounding_box(css("[data-tile='{id}'] .turf"))
+    expect (button.x - tile.x).abs() < 2.0 and (button.y - tile.y).abs() < 2.0
+  }
+}
+
+test "the map's rails and stations are drawn the way that they run" {
+  tab = open_tab("/?map=6")
+  expect tab.attribute(css("[data-tile='22'] .track"), "transform") == "rotate(270)"
+  expect tab.attribute(css("[data-tile='21'] .alder > :first-child"), "transform") == "rotate(-90)"
+  expect tab.count(css("[data-tile='23'] .bramble .traveler")) == 3
+  expect tab.count(css(".row-sign[transform$='scale(-1 1)']")) == 3
+  pull(tab, "b4")
+  expect news(tab) == "The train ran 4 tiles and called at Bramble."
+  expect tab.texts(css(".stop .count")) == ["2 waiting", "3 aboard"]
+  expect tab.count(css(".rider.bramble")) == 3 and tab.count(css(".rider")) == 3
+  expect tab.attribute(css(".held"), "transform") == "translate(350 250) scale(1 1)"
+}

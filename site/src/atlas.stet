@@ -145,7 +145,7 @@ pub const chapters: List<Chapter> = [
   },
   Chapter {
     title: "Twin Rivers",
-    advice: "Two rivers have a bridge apiece. Neither will be where you left it.",
+    advice: "Two rivers have a bridge apiece, and the bridges won't stay put.",
     map: """
       < ┌ T ~ w ~ │ T
       > s A = w ~ . │
@@ -159,8 +159,8 @@ pub const chapters: List<Chapter> = [
   },
   Chapter {
     title: "Make Do and Mend",
-    advice: "It's a long way round, and there's very little to build with. Most of these rails will "
-      + "be laid twice.",
+    advice: "It's a long way round, and there's very little to build with. Expect to lay the same "
+      + "rails more than once.",
     map: """
       > ─ ─ ─ . w w T
       < T s ┐ . │ o c

@@ -1,6 +1,7 @@
 .arrival {
   position: absolute;
-  inset: auto 0 7%;
+  inset: auto 0 6.5rem;
+  z-index: 3;
   display: flex;
   flex-wrap: wrap;
   align-items: center;
@@ -24,10 +25,12 @@ p { margin: 0; color: var(--faded-ink); font-size: 0.9rem }
 .words { flex: 1 }
 .choices { display: flex; flex-basis: 100%; gap: 0.6rem }
 .choices > * { flex: 1; min-height: 2.6rem }
+.choices > :not(.primary) { background: #e9dcbb }
+.choices > :focus-visible { outline-color: var(--ink) }
 
-@container (max-width: 30rem) {
-  .arrival { bottom: 2%; gap: 0.5rem 0.75rem; padding: 0.9rem }
-  .high { inset: 2% 0 auto }
+/* A small map would be hidden by the card, so there the card goes under it, over the news. */
+@media (max-width: 52rem) {
+  .arrival { position: relative; inset: auto; width: calc(100% - 1rem); margin-block: -2.8rem 0.5rem }
   .award { font-size: 1.6rem }
   h2 { font-size: 1.35rem }
 }

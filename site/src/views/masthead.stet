@@ -8,8 +8,8 @@ pub view Masthead(on.help) {
     <h1>"Borrowed Track"</h1>
     <MainLine/>
     <div class="tools">
-      <button data-tip="Play a newly made map" on.click={play.explore()}>
-        <Icon name={icons.compass}/>"Uncharted"
+      <button aria-label="Uncharted" data-tip="Play a newly made map" on.click={play.explore()}>
+        <Icon name={icons.compass}/><span class="caption">"Uncharted"</span>
       </button>
       <button
         class="icon"

@@ -22,7 +22,7 @@
 
 .open {
   cursor: pointer;
-  box-shadow: inset 0 0 0 0.45cqw #ffe066, inset 0 0 2.4cqw #fff3b0, 0 0 1.4cqw #ffd83d;
+  box-shadow: inset 0 0 0 max(3px, 0.5cqw) #ffe066, inset 0 0 2.4cqw #fff3b0, 0 0 1.4cqw #ffd83d;
 }
 
 .open:hover { box-shadow: inset 0 0 0 0.6cqw #fff, inset 0 0 3cqw #fff, 0 0 2cqw #ffd83d }
@@ -47,7 +47,7 @@
   content: "";
   position: absolute;
   inset: 7%;
-  border: 0.45cqw dashed #fff;
+  border: max(2px, 0.45cqw) dashed #fff;
   border-radius: 12%;
   filter: drop-shadow(0 1px 1px #0006);
 }

@@ -1,4 +1,5 @@
 .ticket {
+  display: grid;
   border-radius: 14px;
   background: var(--paper);
   color: var(--ink);
@@ -54,3 +55,12 @@ h2 { font: 700 1.7rem/1.15 var(--font-heading) }
 .tally { display: flex; gap: 0; padding: 0.8rem 1.35rem }
 .tally div { flex: 1; text-align: center }
 dd { margin: 0; font: 700 2rem/1.1 var(--font-heading); font-variant-numeric: lining-nums }
+
+/* On a phone, the count of pulls comes first, so that it can be seen along with the map. */
+@media (max-width: 52rem) {
+  header { padding-block: 0.8rem }
+  h2 { font-size: 1.4rem }
+  .tally { order: -1; padding-block: 0.5rem; border-top: 0; border-bottom: 2px dashed #d6c7a3 }
+  .tally div { display: flex; align-items: center; justify-content: center; gap: 0.5rem; white-space: nowrap }
+  dd { font-size: 1.5rem }
+}

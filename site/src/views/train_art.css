@@ -1,4 +1,4 @@
-.car { filter: drop-shadow(0 0 3px #1c201866) }
+.shade { fill: #1c201833 }
 .iron { fill: #2b2f3a }
 .hatch { fill: #4a5163 }
 .frame { fill: #8e261f }

@@ -10,6 +10,7 @@ pub view Train(cars: List<Pose>, aboard: List<Station>) {
       class.engine={place == 0}
       transform="translate({pose.at.x.to_fixed(1)} {pose.at.y.to_fixed(1)}) rotate({pose.degrees.to_fixed(1)})"
     >
+      <rect class="shade" x="-40" y="-24" width="80" height="48" rx="12"/>
       if place == 0 { <Engine/> } else { <Coach riders={riders_in(place, cars.size - 1, aboard)}/> }
     </g>
   }
