@@ -109,7 +109,7 @@ pub fn ask_for_hint() {
 
 pub fn stop_replay() {
   interrupt()
-  @news = "The replay is stopped. You can take it from here."
+  @news = if @has_arrived { "" } else { "The replay is stopped. You can take it from here." }
 }
 
 pub fn undo() {

@@ -1,4 +1,4 @@
-import test_tabs { css, open_tab, wait }
+import test_tabs { becomes_true, css, open_tab, wait }
 import ./player { drawn_at, hurry, news, pull, pulls, square }
 
 with test_tabs
@@ -89,4 +89,12 @@ test "an uncharted map can be shared by its address, and won" {
   expect tab.count(css(".arrival .lit")) == 3 and tab.count(css("nav .lit")) == 0
   tab.click("A new map")
   expect tab.address() != friend.address() and pulls(tab) == "0"
+}
+
+test "stopping the replay in its last move doesn't win the map" {
+  tab = open_tab("/")
+  tab.click("Show me")
+  expect becomes_true(10s, () => pulls(tab) == "2")
+  tab.click("Stop")
+  expect tab.is_visible("Now you try") and news(tab) == "" and tab.count(css(".lit")) == 0
 }
