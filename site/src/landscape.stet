@@ -20,6 +20,26 @@ pub fn Landscape.find(self, id: Int) -> Cell? {
   all_cells[try @tiles.find_where(tile => tile.id == id)]
 }
 
+// A row's tiles, from west to east.
+pub spec fn Landscape.row(self, row: Row) -> [Tile] {
+  @tiles[row * column_count..(row + 1) * column_count]
+}
+
+// What the brief means by sliding shut: the tile at `gap` is gone, the rest keep their order, and
+// `filler` is at the end that they slid away from. Claims use this to check the code below, so it
+// calls none of that code.
+pub spec fn Landscape.slid_shut(self, gap: Cell, filler: Tile) -> [Tile] {
+  rest = @row(gap.row)[..gap.column] + @row(gap.row)[gap.column + 1..]
+  if @drifts[gap.row] == :west { rest + [filler] } else { [filler] + rest }
+}
+
+// The tile that's on `site` once the row of `gap` has slid shut. If `site` is that row's far end,
+// nothing is in the way but the pulled tile itself.
+pub spec fn Landscape.in_the_way(self, gap: Cell, site: Cell) -> Tile {
+  tiles = if site.row == gap.row { @slid_shut(gap, @at(gap)) } else { @row(site.row) }
+  tiles[site.column]
+}
+
 // The end of a row that's left empty when the row slides.
 pub fn Landscape.far_end(self, row: Row) -> Cell {
   Cell(row, if @drifts[row] == :west { column_count - 1 } else { 0 })
@@ -44,6 +64,8 @@ pub fn Landscape.sliding(self, gap: Cell) -> List<Cell> {
 
 // The tile that has to make room at `site`. The row slides first, so it may not be there yet.
 pub fn Landscape.displaced(self, gap: Cell, site: Cell) -> read Tile {
+  claim result == @in_the_way(gap, site)
+
   @at(@before_slide(site, gap))
 }
 

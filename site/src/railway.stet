@@ -68,6 +68,19 @@ pub fn Railway.pull(edit self, gap: Cell) -> Move {
   // The map always holds exactly the same tiles.
   claim is_permutation(@land.tiles, old @land.tiles)
 
+  // Each row keeps its direction.
+  claim @land.drifts == old @land.drifts
+
+  // The pulled row slides shut, and the displaced ground fills its far end. Every other row stays
+  // still. The one exception to both is the cell where the new rails are laid.
+  claim if succeeds {
+    slid = old @land.slid_shut(gap, @land.in_the_way(gap, result.site))
+    every cell: Cell {
+      row = if cell.row == gap.row { slid } else { old @land.row(cell.row) }
+      cell == result.site or @land.at(cell) == row[cell.column]
+    }
+  }
+
   // A row with any part of the train on it doesn't slide. At most, it gets the new rails.
   claim every car in old @train {
     every cell: Cell {
@@ -79,6 +92,7 @@ pub fn Railway.pull(edit self, gap: Cell) -> Move {
   claim if succeeds {
     old @land.at(gap).terrain is :track(_)
       and (every car in old @train { car.cell.row != gap.row })
+      and result.gap == gap
       and old @site() == result.site
       and @land.at(result.site) == old @land.at(gap)
   }
