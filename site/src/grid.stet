@@ -30,6 +30,11 @@ pub fn Cell.index(self) -> Int { @row * column_count + @column }
 
 // Returns none at the edge of the map.
 pub fn Cell.beside(self, side: Side) -> Cell? {
+  spec row = @row + (if side == :south { 1 } else if side == :north { -1 } else { 0 })
+  spec column = @column + (if side == :east { 1 } else if side == :west { -1 } else { 0 })
+  claim (result is not none) == (0 <= row < row_count and 0 <= column < column_count)
+  claim if result is some(next) { next.row == row and next.column == column }
+
   match side {
     :north => Cell(try Row.of(@row - 1), @column)
     :east => Cell(@row, try Column.of(@column + 1))
@@ -44,6 +49,13 @@ pub proof fn neighbors_touch(cell: Cell, side: Side) {
     (next.row - cell.row).abs() + (next.column - cell.column).abs() == 1
       and next.beside(side.opposite()) == cell
   }
+}
+
+// No two cells share a place in reading order, and `all_cells` leaves none out.
+pub proof fn each_cell_is_listed(cell: Cell) {
+  claim all_cells.size == cell_count and all_cells[cell.index()] == cell
+
+  prove every index in 0..cell_count { all_cells[index].index() == index }
 }
 
 expect Cell(2, 3).beside(:north) == Cell(1, 3)

@@ -25,9 +25,15 @@ pub type Railway {
 }
   claim 2 <= @train.size <= 3
   claim is_unbroken(@train, @land)
+  // Nobody is left waiting at a station that isn't on the map.
+  claim every station in @waiting {
+    any tile in @land.tiles { tile.terrain.is_station(station) }
+  }
 
 // Someone is waiting at every station. Returns none unless the train is on rails that join.
 pub fn Railway.of(take land: Landscape, take train: List<Car>) -> Railway? {
+  claim (result is not none) == (2 <= train.size <= 3 and is_unbroken(train, land))
+  claim if result is some(railway) { railway.land == land and railway.train == train }
   claim if result is some(railway) {
     every tile in railway.land.tiles {
       if tile.terrain is :station(station, _) { railway.waiting.has(station) }
@@ -50,6 +56,16 @@ pub fn Railway.is_complete(self) -> Bool { @waiting.is_empty() }
 
 // Returns none if the tile can be pulled.
 pub fn Railway.refusal(self, gap: Cell) -> Refusal? {
+  // A pull is allowed just when it's fair, so a player is never refused for any other reason.
+  spec engine = @train[@train.size - 1]
+  claim (result is none)
+    == (@waiting.size > 0
+      and (every car in @train { car.cell.row != gap.row })
+      and @land.at(gap).terrain is :track(rails)
+      and rails.sides.has(engine.exit.opposite())
+      and engine.cell.beside(engine.exit) is some(site)
+      and @land.in_the_way(gap, site).terrain is :ground(_) | :track(_))
+
   if @is_complete() { return :journey_over }
   :track(rails) = @land.at(gap).terrain else return :not_track
   if @holds(gap.row) { return :row_held }
@@ -121,6 +137,20 @@ pub fn Railway.pull(edit self, gap: Cell) -> Move {
     }
   }
 
+  // The train runs on until the rails end, everyone is aboard, or it has made a lap.
+  claim if succeeds {
+    ahead = @engine().next(@land)
+    ahead is none or @waiting.is_empty() or ahead == result.route[0]
+  }
+
+  // It stops no later than that: it never passes the last station, nor begins a second lap.
+  claim if succeeds {
+    every at in 1..result.route.size {
+      result.route[at] != result.route[0]
+        and any station in old @waiting { not calls_at(result.route[..at], station, @land) }
+    }
+  }
+
   if @refusal(gap) is some(refusal) { fail refusal }
   site = @site() else panic("a train at the edge is refused")
   @land.borrow(gap, site)
@@ -131,6 +161,10 @@ pub fn Railway.pull(edit self, gap: Cell) -> Move {
 }
 
 pub fn calls_at(route: [Car], station: Station, land: Landscape) -> Bool {
+  claim result == any car in route {
+    land.at(car.cell).terrain is :station(found, _) and found == station
+  }
+
   route.any(car => land.at(car.cell).terrain.is_station(station))
 }
 
@@ -138,11 +172,24 @@ pub fn calls_at(route: [Car], station: Station, land: Landscape) -> Bool {
 fn route_from(engine: Car, land: Landscape, waiting: [Station]) -> List<Car> {
   claim is_unbroken(result, land)
   claim result.first() == engine.next(land)
+  claim if result.last() is some(last) {
+    last.next(land) is none
+      or last.next(land) == result[0]
+      or every station in waiting { calls_at(result, station, land) }
+  }
+
+  claim every at in 1..result.size {
+    result[at] != result[0] and any station in waiting { not calls_at(result[..at], station, land) }
+  }
 
   var route = List<Car>(), front = engine
   loop {
     invariant is_unbroken(route, land) and front == (route.last() else engine)
     invariant route.is_empty() or route.first() == engine.next(land)
+    invariant every at in 1..route.size { route[at] != route[0] }
+    invariant every at in 1..=route.size {
+      any station in waiting { not calls_at(route[..at], station, land) }
+    }
 
     next = front.next(land) else break
     if route.first() == next { break }

@@ -33,6 +33,7 @@ pub table Rails.exit(self, entry: Side) -> Side? {
 pub proof fn rails_have_two_ends(rails: Rails, entry: Side) {
   claim (rails.exit(entry) is not none) == rails.sides.has(entry)
   claim if rails.exit(entry) is some(exit) { exit != entry and rails.exit(exit) == entry }
+  claim if rails == :crossing { rails.exit(entry) == entry.opposite() }
 }
 
 pub table Station | title: Str | passengers: Size {
@@ -62,6 +63,17 @@ pub fn Terrain.rails(self) -> Rails? {
 }
 
 pub fn Terrain.exit(self, entry: Side) -> Side? { (try @rails()).exit(entry) }
+
+// A train goes straight through a station or over a bridge, and never onto bare ground or water.
+pub proof fn only_rails_carry_a_train(terrain: Terrain, entry: Side) {
+  spec runs_upright = entry is :north | :south
+  claim terrain.exit(entry) == match terrain {
+    :track(rails) => rails.exit(entry)
+    :station(_, is_upright) if is_upright == runs_upright => entry.opposite()
+    :bridge if not runs_upright => entry.opposite()
+    else => none
+  }
+}
 
 pub fn Terrain.is_station(self, station: Station) -> Bool {
   self is :station(found, _) and found == station
