@@ -1,5 +1,5 @@
 // A train in its landscape, and the move that takes it on.
-import ./grid { Cell, Row }
+import ./grid { Cell, Row, cell_count }
 import ./landscape { Landscape }
 import ./tile { Station, Terrain }
 import ./train { Car, is_unbroken }
@@ -78,6 +78,8 @@ pub fn Railway.refusal(self, gap: Cell) -> Refusal? {
 
 // Lays the tile at `gap` before the engine, and runs the train as far as it can go.
 pub fn Railway.pull(edit self, gap: Cell) -> Move {
+  claim terminates
+  claim never panics
   claim fails == (old @refusal(gap) is not none)
   claim if fails { identical(self, old self) }
 
@@ -170,6 +172,7 @@ pub fn calls_at(route: [Car], station: Station, land: Landscape) -> Bool {
 
 // The train runs until the rails end or everyone is aboard. On a closed loop, it stops after a lap.
 fn route_from(engine: Car, land: Landscape, waiting: [Station]) -> List<Car> {
+  claim terminates
   claim is_unbroken(result, land)
   claim result.first() == engine.next(land)
   claim if result.last() is some(last) {
@@ -186,17 +189,34 @@ fn route_from(engine: Car, land: Landscape, waiting: [Station]) -> List<Car> {
   loop {
     invariant is_unbroken(route, land) and front == (route.last() else engine)
     invariant route.is_empty() or route.first() == engine.next(land)
-    invariant every at in 1..route.size { route[at] != route[0] }
+    invariant route.all_distinct(way_in) and route.size <= ways_in
     invariant every at in 1..=route.size {
       any station in waiting { not calls_at(route[..at], station, land) }
     }
 
+    decreases ways_in - route.size
+
     next = front.next(land) else break
     if route.first() == next { break }
+    proof comes_back_only_to_its_start(route, next, land)
     route.push(next)
+    proof pigeonhole_in_range(route, way_in, 0, ways_in)
     front = next
     if waiting.all(station => calls_at(route, station, land)) { break }
   }
 
   route
+}
+
+// Each side of each cell has a number. A route comes in by none of them twice, so it has to end.
+const ways_in = 4 * cell_count
+
+spec fn way_in(car: Car) -> Int { 4 * car.cell.index() + Int(car.entry) }
+
+// Rails never merge, so the first place that a route could repeat is the one where it began.
+proof fn comes_back_only_to_its_start(route: [Car], next: Car, land: Landscape) {
+  require is_unbroken(route, land) and route.all_distinct(way_in)
+  require next.is_on_rails(land) and route.first() != next
+  require if route.last() is some(last) { last.leads_to(next) }
+  claim every car in route { way_in(car) != way_in(next) }
 }
