@@ -10,11 +10,22 @@ pub type Game {
 }
   // However it's played, the map holds exactly the tiles that it began with.
   claim is_permutation(@railway.land.tiles, @puzzle.start.land.tiles)
+  // Its rows slide the way that they always did.
+  claim @railway.land.drifts == @puzzle.start.land.drifts
 
-pub fn Game.new(take puzzle: Puzzle) -> Game { Game { railway: puzzle.start, puzzle, pulls: 0 } }
+pub fn Game.new(take puzzle: Puzzle) -> Game {
+  claim result.puzzle == puzzle and result.railway == puzzle.start and result.pulls == 0
+
+  Game { railway: puzzle.start, puzzle, pulls: 0 }
+}
 
 pub fn Game.pull(edit self, gap: Cell) -> Move {
   claim if fails { identical(self, old self) } else { @pulls == old @pulls + 1 }
+  claim @puzzle == old @puzzle
+
+  // It's refused just when `Railway.pull` would be, and otherwise does and returns just the same.
+  claim fails == (old @railway.refusal(gap) is not none)
+  claim if succeeds { old @railway.after(gap) == (@railway, result) }
 
   move = @railway.pull(gap)
   @pulls += 1
@@ -22,6 +33,9 @@ pub fn Game.pull(edit self, gap: Cell) -> Move {
 }
 
 pub fn Game.is_stuck(self) -> Bool {
+  claim result
+    == (@railway.waiting.size > 0 and every cell: Cell { @railway.refusal(cell) is not none })
+
   not @railway.is_complete() and all_cells.all(cell => @railway.refusal(cell) is not none)
 }
 

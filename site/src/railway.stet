@@ -162,6 +162,14 @@ pub fn Railway.pull(edit self, gap: Cell) -> Move {
   Move { gap, site, route }
 }
 
+// What `pull` would leave and return, or none if it would refuse. A claim can't call `pull`, which
+// edits, so this is how other modules say that they follow it.
+pub fn Railway.after(self, gap: Cell) -> (Railway, Move)? {
+  var railway = copy self
+  move = railway.pull(gap) catch _ { return none }
+  (railway, move)
+}
+
 pub fn calls_at(route: [Car], station: Station, land: Landscape) -> Bool {
   claim result == any car in route {
     land.at(car.cell).terrain is :station(found, _) and found == station
