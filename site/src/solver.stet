@@ -1,14 +1,29 @@
-// Finds journeys by trying every pull. Nothing has to trust it, since a journey is played through
-// the rules before it's recorded.
+// Finds journeys by trying every pull. Hints and pars rest on its claims.
 import ./grid { Cell, all_cells }
+import ./puzzle { wins }
 import ./railway { Railway }
 
 pub fn open_pulls(railway: Railway) -> List<Cell> {
+  claim every cell: Cell { result.has(cell) == (railway.refusal(cell) is none) }
+
   all_cells.filter(cell => railway.refusal(cell) is none)
+}
+
+// Whether every way to win takes at least this many pulls.
+pub spec fn takes_at_least(railway: Railway, least: Int) -> Bool {
+  every pulls: List<Cell> {
+    if wins(railway, pulls) { pulls.size >= least }
+  }
 }
 
 // The fewest pulls that collect everyone, or none if that would take more than `most_pulls`.
 pub fn shortest_journey(railway: Railway, most_pulls: Int) -> List<Cell>? {
+  claim if result is some(journey) {
+    wins(railway, journey) and journey.size <= most_pulls and takes_at_least(railway, journey.size)
+  }
+
+  claim if result is none { takes_at_least(railway, most_pulls + 1) }
+
   for limit in 0..=most_pulls {
     if journey_within(railway, limit) is some(journey) { return journey }
   }
@@ -16,14 +31,31 @@ pub fn shortest_journey(railway: Railway, most_pulls: Int) -> List<Cell>? {
   none
 }
 
-fn journey_within(railway: Railway, limit: Int) -> List<Cell>? {
+fn journey_within(railway: Railway, limit: Size) -> List<Cell>? {
+  claim if result is some(journey) { wins(railway, journey) and journey.size <= limit }
+  claim if result is none { takes_at_least(railway, limit + 1) }
+
   if railway.is_complete() { return [] }
   if limit == 0 { return none }
-  for gap in open_pulls(railway) {
+  open = open_pulls(railway)
+  for tried, gap in open {
+    invariant every other in open[..tried] { leaves_at_least(railway, other, limit) }
+
     var after = copy railway
     _ = after.pull(gap) catch _ { panic("an open pull isn't refused") }
     if journey_within(after, limit - 1) is some(rest) { return [gap] + rest }
   }
 
+  proof one_more_than_any_pull_leaves(railway, limit)
   none
+}
+
+spec fn leaves_at_least(railway: Railway, gap: Cell, least: Int) -> Bool {
+  if railway.after(gap) is some((next, _)) { takes_at_least(next, least) }
+}
+
+proof fn one_more_than_any_pull_leaves(railway: Railway, least: Int) {
+  require not railway.is_complete()
+  require every gap: Cell { leaves_at_least(railway, gap, least) }
+  claim takes_at_least(railway, least + 1)
 }

@@ -15,6 +15,9 @@ const loose_rails = 10
 
 // A seed always gives the same map, so that one can be shared by its address.
 pub fn survey(seed: Int) -> Puzzle {
+  claim 5 <= result.journey.size <= 6 and result.par() == result.journey.size
+  claim solver.takes_at_least(result.start, result.par())
+
   var rng = random.new(seed)
   loop {
     start = scatter(edit rng) else continue
