@@ -1,6 +1,6 @@
 // Reads a map that's drawn in text, with a line for each row, such as "< . ─ ┐ T ~ . A".
 // A line begins with the way that its row drifts. `terrain_of` gives the other marks.
-import ./grid { Cell, Column, Row, Side }
+import ./grid { Cell, Column, Row, Side, column_count }
 import ./landscape { Drift, Landscape }
 import ./railway { Railway }
 import ./tile { Terrain, Tile }
@@ -15,7 +15,8 @@ pub fn read(sketch: Str, siding: Siding) -> Railway? {
   var tiles = List<Tile>(), drifts = List<Drift>()
   for line in sketch.lines() {
     marks = line.words().list()
-    drifts.push(try drift_of(try marks.first()))
+    if marks.size != 1 + column_count { return none }
+    drifts.push(try drift_of(marks[0]))
     for mark in marks[1..] {
       tiles.push(Tile { id: tiles.size, terrain: try terrain_of(mark) })
     }
