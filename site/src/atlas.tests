@@ -1,4 +1,12 @@
+import ./plain_railway
 import ./solver
+
+test "each recorded journey wins by the plain rules too" {
+  for chapter in chapters {
+    puzzle = chapter.puzzle()
+    expect plain_railway.from(puzzle.start).is_won_by(puzzle.journey)
+  }
+}
 
 test "no journey is shorter than the recorded one" {
   set_time_limit(120s)

@@ -1,6 +1,6 @@
 // The rules once more, written as someone would play them on a table. It shares no logic with
 // railway.stet, so that the two can be compared.
-import ./grid { Side }
+import ./grid { Cell, Side }
 import ./railway { Railway }
 import ./tile { Station, Terrain, Tile }
 
@@ -42,6 +42,12 @@ pub fn Plain.after(self, row: Int, column: Int) -> Plain? {
   }
 
   next
+}
+
+pub fn Plain.is_won_by(self, journey: [Cell]) -> Bool {
+  var plain = copy self
+  for gap in journey { plain = plain.after(gap.row, gap.column) else return false }
+  plain.waiting.is_empty()
 }
 
 fn Plain.ahead(self) -> (Int, Int)? {

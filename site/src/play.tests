@@ -91,6 +91,18 @@ test "an uncharted map can be shared by its address, and won" {
   expect tab.address() != friend.address() and pulls(tab) == "0"
 }
 
+// The page runs as JavaScript, and surveyor.tests has this same map from native code.
+test "an uncharted address opens the map that it always has" {
+  tab = open_tab("/?uncharted=1")
+  expect tab.texts(css(".ticket h2")) == ["Otterford Downs"] and tab.texts(css("#par")) == ["6"]
+  expect tab.texts(css(".ticket .label")) == ["Uncharted, no. 1"]
+  expect tab.name_of(square("d2")) == "row 2, column 4: bridge"
+  expect tab.name_of(square("g4")) == "row 4, column 7: Damson station, north to south, 2 waiting"
+  hurry(tab)
+  pull(tab, "a2 g1 b2 e3 g3 b4")
+  expect tab.count(css(".arrival .lit")) == 3 and tab.is_visible("A new map")
+}
+
 test "stopping the replay in its last move doesn't win the map" {
   tab = open_tab("/")
   tab.click("Show me")

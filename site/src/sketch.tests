@@ -12,6 +12,9 @@ pub fn draw(land: Landscape) -> Text {
   lines.join("\n")
 }
 
+// A cell's name in the notation that `read_cells` takes.
+pub fn name_of(cell: Cell) -> Text { "{"abcdefg"[cell.column..cell.column + 1]}{cell.row + 1}" }
+
 fn mark_for(terrain: Terrain) -> Text {
   marks.words().list().first_where(mark => terrain_of(mark) == terrain) else panic("it has no mark")
 }

@@ -13,7 +13,8 @@ const least_par = 5
 const most_par = 6
 const loose_rails = 10
 
-// A seed always gives the same map, so that one can be shared by its address.
+// A seed always gives the same map, so that one can be shared by its address. Almost any change
+// to this file changes those maps, which surveyor.tests won't allow.
 pub fn survey(seed: Int) -> Puzzle {
   claim 5 <= result.journey.size <= 6 and result.par() == result.journey.size
   claim solver.takes_at_least(result.start, result.par())
