@@ -1,6 +1,7 @@
 // What the page tests do to the map, and read from it.
 import test_tabs { BrowserTab, css, wait }
 import ./sketch
+import ./tile { Terrain }
 
 pub fn square(name: Str) -> Text {
   cells = sketch.read_cells(name) else panic("{name} isn't a square")
@@ -25,6 +26,45 @@ pub fn drawn_at(tab: BrowserTab, id: Int) -> Text? {
 }
 
 pub fn engine_at(tab: BrowserTab) -> Text? { tab.attribute(css(".car.engine"), "transform") }
+
+// The rows that show a padlock, counted from 1.
+pub fn padlocked_rows(tab: BrowserTab) -> List<Int> {
+  rows: List<Int> = [1, 2, 3, 4, 5, 6]
+  rows.filter(row => tab.count(css(".held[transform^='translate(350 {row * 100 - 50})']")) == 1)
+}
+
+// Whether the element that `selector` matches holds a picture of this terrain.
+pub fn is_drawn_as(tab: BrowserTab, selector: Str, terrain: Terrain) -> Bool {
+  tab.count(css("{selector} {telltale(terrain)}")) > 0
+}
+
+// A part of a terrain's picture that no other terrain's has.
+fn telltale(terrain: Terrain) -> Text {
+  match terrain {
+    :ground(:meadow) => ".tuft"
+    :ground(:wood) => ".trunk"
+    :ground(:pasture) => ".fence"
+    :ground(:wheat) => ".wheat"
+    :lake => ".water"
+    :river => ".stream + .ripples:last-child"
+    :bridge => ".parapet"
+    :station(station, is_upright) =>
+      ".{station.name} > [transform='rotate({if is_upright { -90 } else { 0 }})']"
+    :track(:across) => track(0, "M-50 0 H50")
+    :track(:upright) => track(90, "M-50 0 H50")
+    :track(:crossing) => track(0, "M-50 0 H50 M0 -50 V50")
+    :track(:north_east) => track(0, curve)
+    :track(:south_east) => track(90, curve)
+    :track(:south_west) => track(180, curve)
+    :track(:north_west) => track(270, curve)
+  }
+}
+
+const curve = "M0 -50 A50 50 0 0 0 50 0"
+
+fn track(degrees: Int, bed: Str) -> Text {
+  ".turf + .track[transform='rotate({degrees})'] > .ballast[d='{bed}']"
+}
 
 // Makes a long game cheap to test. Without sound, it doesn't need a real browser.
 pub fn hurry(tab: BrowserTab) {

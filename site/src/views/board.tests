@@ -1,0 +1,129 @@
+import random { Rng }
+import test_tabs { BrowserTab, css, open_tab, wait }
+import ../atlas
+import ../grid { all_cells }
+import ../plain_railway { Plain }
+import ../player { hurry, is_drawn_as, padlocked_rows, pull, pulls }
+
+with test_tabs
+
+test "a row keeps its padlock until the last coach has left it" {
+  tab = open_tab("/?map=7")
+  hurry(tab)
+  expect padlocked_rows(tab) == [6]
+  pull(tab, "e5 b3")
+  expect padlocked_rows(tab) == [4, 5, 6]
+  pull(tab, "e1")
+  expect padlocked_rows(tab) == [3, 4, 5]
+}
+
+test "every tile of every map is drawn as what it is, and every arrow the way that its row slides" {
+  set_time_limit(120s)
+  number = each(1..=12)
+  land = atlas.chapters[number - 1].puzzle().start.land
+  tab = open_tab("/?map={number}")
+  for tile in land.tiles {
+    expect is_drawn_as(tab, "[data-tile='{tile.id}']", tile.terrain)
+  }
+
+  for row, drift in land.drifts {
+    place = "translate(350 {row * 100 + 50}) scale({if drift == :west { 1 } else { -1 }} 1)"
+    expect tab.count(css(".row-sign[transform='{place}']")) == 1
+  }
+}
+
+type Step = pull(Cell) | undo_midway(Cell) | undo | start_over
+
+// A game that's played on the page and by the plain rules at once. `earlier` is what Undo goes
+// back to.
+data Match { tab: BrowserTab, plain: Plain, earlier: List<Plain> = [] }
+
+test "the page shows what the plain rules say, through a wandering game and then a winning one" {
+  set_time_limit(120s)
+  number = each(1..=12)
+  puzzle = atlas.chapters[number - 1].puzzle()
+  var game = Match { tab: open_tab("/?map={number}"), plain: plain_railway.from(puzzle.start) }
+  var rng = random.new(number)
+  hurry(game.tab)
+  for _ in 0..20 { game.make(any_step(game.plain, edit rng)) }
+  game.make(:start_over)
+  for gap in puzzle.journey { game.make(:pull(gap)) }
+  expect game.plain.waiting.is_empty()
+}
+
+fn any_step(plain: Plain, edit rng: Rng) -> Step {
+  gap = rng.choice(allowed(plain)) else return :undo
+  match rng.below(10) {
+    0 => :undo
+    1 => :undo_midway(gap)
+    2 | 3 => :pull(all_cells[rng.below(all_cells.size)])  // This one is nearly always refused.
+    else => :pull(gap)
+  }
+}
+
+fn Match.make(edit self, step: Step) {
+  match step {
+    :pull(gap) => @click(gap)
+    :undo_midway(gap) => {
+      @click(gap)
+      wait(600ms)
+      @undo()
+    }
+    :undo => @undo()
+    :start_over => {
+      @tab.press("r")
+      while @earlier.pop() is some(before) { @plain = before }
+    }
+  }
+
+  wait(10s)
+  expect pulls(@tab) == "{@earlier.size}"
+  expect_shown(@tab, @plain)
+}
+
+fn Match.click(edit self, gap: Cell) {
+  @tab.click(css("#square-{gap.index()}"))
+  next = @plain.after(gap.row, gap.column) else return
+  @earlier.push(replace(edit @plain, next))
+}
+
+fn Match.undo(edit self) {
+  @tab.press("z")
+  if @earlier.pop() is some(before) { @plain = before }
+}
+
+fn allowed(plain: Plain) -> List<Cell> {
+  all_cells.filter(cell => plain.after(cell.row, cell.column) is not none)
+}
+
+fn expect_shown(tab: BrowserTab, plain: Plain) {
+  tiles = all_cells.map(cell => {
+    place = "translate({cell.column * 100 + 50}.0 {cell.row * 100 + 50}.0)"
+    ".tile[data-tile='{plain.rows[cell.row][cell.column].id}'][transform='{place}']"
+  })
+
+  expect tab.count(css(tiles.join(", "))) == 42 and tab.count(css(".tile")) == 42
+
+  open = allowed(plain)
+  expect tab.count(css(".open")) == open.size
+  for cell in open { expect tab.count(css("#square-{cell.index()}.open")) == 1 }
+
+  rows: List<Int> = [1, 2, 3, 4, 5, 6]
+  expect padlocked_rows(tab) == rows.filter(row => plain.cars.any(car => car.0 == row - 1))
+
+  expect tab.count(css(".car")) == plain.cars.size
+  for place, car in plain.cars.reversed() { expect square_under(tab, place) == car }
+
+  expect tab.count(css(".stop:not(.served)")) == plain.waiting.size
+  for station in plain.waiting { expect tab.count(css(".{station.name}.served")) == 0 }
+
+  expect tab.count(css(".arrival")) == if plain.waiting.is_empty() { 1 } else { 0 }
+  expect tab.count(css(".urged")) == if open.is_empty() and plain.waiting.size > 0 { 1 } else { 0 }
+}
+
+// The row and the column that a car's middle is over. The engine's place is 0.
+fn square_under(tab: BrowserTab, place: Int) -> (Int, Int)? {
+  transform = try tab.attribute(css(".engine{" + .car".repeat(place)}"), "transform")
+  [x, y, ..] = (try transform.strip_prefix("translate(")).words().list() else return none
+  (try y.cut('.').0.to_int() / 100, try x.cut('.').0.to_int() / 100)
+}

@@ -1,0 +1,34 @@
+import test_tabs { css, open_tab }
+import ../player { hurry, is_drawn_as, pull, square }
+
+with test_tabs
+
+test "the preview shows the pulled rails before the engine, and the ground there at the far end" {
+  tab = open_tab("/?map=6")
+  tab.hover(square("b4"))
+  expect is_drawn_as(tab, ".ghost-track", :track(:north_west))
+  expect is_drawn_as(tab, ".filler", :ground(:meadow))
+  tab.hover(square("c6"))
+  expect is_drawn_as(tab, ".ghost-track", :track(:south_west))
+}
+
+test "if the engine faces the pulled row, the filler is what will have slid before it" {
+  tab = open_tab("/?map=5")
+  hurry(tab)
+  pull(tab, "g1 c2")
+  expect tab.name_of(css(".site")) == "row 4, column 4: lake"
+  tab.hover(square("f4"))
+  expect is_drawn_as(tab, ".ghost-track", :track(:south_west))
+  expect is_drawn_as(tab, ".filler", :ground(:meadow)) and not is_drawn_as(tab, ".filler", :lake)
+  expect tab.count(css(".shove")) == 5
+  pull(tab, "f4")
+  expect tab.name_of(square("a4")) == "row 4, column 1: meadow"
+}
+
+test "a hint's pull is previewed, unless the player points at another" {
+  tab = open_tab("/?map=3")
+  tab.press("h")
+  expect is_drawn_as(tab, ".ghost-track", :track(:south_west))
+  tab.hover(square("g1"))
+  expect is_drawn_as(tab, ".ghost-track", :track(:across))
+}
