@@ -41,6 +41,8 @@ pub fn Game.is_stuck(self) -> Bool {
 
 // A finished journey gets three stars at par, two for one or two pulls more, and otherwise one.
 pub fn stars_for(pulls: Int, par: Int) -> Int {
+  claim 1 <= result <= 3 and (result == 3) == (pulls <= par) and (result == 1) == (pulls > par + 2)
+
   if pulls <= par { 3 } else if pulls <= par + 2 { 2 } else { 1 }
 }
 

@@ -19,6 +19,9 @@ pub fn Place.address(self) -> Href {
 
 // The arguments are those parts of the address's query, which anyone may have typed.
 pub fn place_in(map: Str?, uncharted: Str?) -> Place? {
+  // No address leads to a map that isn't there.
+  claim if result is some(:chapter(number)) { 1 <= number <= atlas.chapters.size }
+
   if uncharted is some(text) { return :uncharted(try Seed.of(try text.to_int())) }
   number = try (try map).to_int()
   if 1 <= number <= atlas.chapters.size { :chapter(number) } else { none }

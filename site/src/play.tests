@@ -36,6 +36,36 @@ test "a hint says so when it finds no way to finish" {
   expect tab.count(css(".hinted")) == 0
 }
 
+test "a hint looks as far ahead as par plus one, and no further" {
+  tab = open_tab("/?map=2")
+  hurry(tab)
+  pull(tab, "d2")
+  tab.click("Hint")
+  expect tab.texts(css("#par")) == ["3"]
+  expect news(tab) == "Pull the marked tile, at row 1, column 5. You can finish in 4 pulls."
+
+  // The shortest way on from here takes eight pulls.
+  tab.visit("/?map=8")
+  pull(tab, "c5 e2")
+  tab.click("Hint")
+  expect tab.texts(css("#par")) == ["6"] and tab.count(css(".hinted")) == 0
+  expect news(tab) == "There's no way to finish from here within 7 pulls. Undo one, and ask again."
+}
+
+test "the keys for Hint and Undo do nothing when their buttons wouldn't" {
+  tab = open_tab("/")
+  hurry(tab)
+  tab.press("z")
+  expect news(tab) == "Choose a glowing tile to lay it before the engine."
+  tab.click(square("c2"))
+  tab.press("h")
+  expect tab.count(css(".hinted")) == 0 and news(tab) == ""
+  wait(5s)
+  pull(tab, "e5")
+  tab.press("h")
+  expect tab.count(css(".hinted")) == 0 and news(tab) == "Everyone is aboard!"
+}
+
 test "the recorded journey plays from the start, ignores clicks, and earns no stars" {
   tab = open_tab("/?map=2")
   tab.click(square("f6"))

@@ -1,5 +1,5 @@
-import test_tabs { css, open_tab, wait }
-import ./player { news, pull, pulls, square }
+import test_tabs { css, open_blank_tab, open_tab, wait }
+import ./player { hurry, news, pull, pulls, square }
 
 with test_tabs
 
@@ -45,4 +45,59 @@ test "a win counts even if the player leaves before the train gets in" {
   expect tab.count(css(".arrival")) == 0 and tab.texts(css("#par")) == ["5"]
   expect news(tab) == "Choose a glowing tile to lay it before the engine."
   expect tab.is_visible("Map 1, First Light, 3 of 3 stars")
+}
+
+const storage_key = "borrowed-track.progress"
+
+test "each map leads on to the next, and the last to an uncharted one" {
+  set_time_limit(120s)
+  tab = open_tab("/?map=11")
+  hurry(tab)
+  pull(tab, atlas.chapters[10].journey)
+  expect not tab.is_visible("A new map")
+  tab.click("Next map")
+  expect tab.address() == "/?map=12" and tab.texts(css(".ticket .label")) == ["Map 12 of 12"]
+  pull(tab, atlas.chapters[11].journey)
+  expect tab.texts(css(".arrival .choices > *")) == ["A new map", "Play it again"]
+  tab.click("A new map")
+  expect tab.address().starts_with("/?uncharted=")
+}
+
+test "a visit begins at the last map if only that is left, and at the first if none is" {
+  (finished, address) = each((11, "/?map=12"), (12, "/?map=1"))
+  best = List.filled_by(finished, index => "[{index + 1},9]").join(",")
+  tab = open_blank_tab()
+  tab.store(:local, storage_key, "\{\"best\":[{best}]}")
+  tab.visit("/")
+  expect tab.address() == address and tab.count(css("nav .finished")) == finished
+}
+
+test "two tabs that win at the same time keep each other's scores" {
+  (first, second) = (open_tab("/?map=1"), open_tab("/?map=2"))
+  hurry(first)
+  pull(first, "c2")
+  pull(second, "e1 d6")
+  first.click(square("e5"))
+  second.click(square("b1"))
+  wait(5s)
+  for tab in [first, second, open_tab("/")] { expect tab.count(css("nav .lit")) == 6 }
+}
+
+test "another tab's win doesn't take a player away from the map that they're on" {
+  (idle, busy) = (open_tab("/"), open_tab("/"))
+  hurry(idle)
+  pull(idle, "c2")
+  pull(busy, "c2 e5")
+  expect idle.address() == "/?map=1" and pulls(idle) == "1"
+}
+
+test "the game can be won though its saved scores are damaged, or can't be written" {
+  tab = open_blank_tab()
+  tab.store(:local, storage_key, each("not JSON", `{"best":[[0,1],[99,1]]}`))
+  tab.visit("/")
+  hurry(tab)
+  tab.set_storage_full(each(false, true))
+  expect tab.count(css("nav .lit")) == 0
+  pull(tab, "c2 e5")
+  expect tab.count(css(".arrival .lit")) == 3 and news(tab) == "Everyone is aboard!"
 }
