@@ -2,6 +2,7 @@ import widgets/shortcuts { Listener }
 import widgets/tooltips { Tooltips }
 import ./commands { Order, commands }
 import ./play
+import ./sound { BrowserSpeaker, Speaker }
 import ./views/arrival { Arrival }
 import ./views/board { Board }
 import ./views/controls { Controls }
@@ -9,6 +10,16 @@ import ./views/help { Help }
 import ./views/masthead { Masthead }
 import ./views/squares { Squares, focus_map }
 import ./views/ticket { Ticket }
+
+with Speaker = BrowserSpeaker {}
+
+// Nothing is played while the sound is off.
+claim before Speaker.play(_) { sound.is_on }
+
+// No animation begins for a player who has asked for reduced motion.
+claim before Window.next_frame() {
+  Window.matches_media("(prefers-reduced-motion: reduce)") returned false
+}
 
 var shows_help = false
 var listener = Listener()

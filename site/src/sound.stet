@@ -32,8 +32,22 @@ fn chord(pitches: [F64], length: F64 = 1.0, delay: F64 = 0.0) -> List<Note> {
   pitches.map(pitch => Note { from: pitch, to: pitch, length, volume: 0.06, delay })
 }
 
+// A test can put an ear in the place of the browser's speaker.
+pub port Speaker {
+  play(cue: Cue)
+}
+
 pub fn make(cue: Cue) {
-  if not @is_on { return }
+  if @is_on { Speaker.play(cue) }
+}
+
+pub data BrowserSpeaker {}
+
+pub BrowserSpeaker is Speaker {
+  fn play(self, cue: Cue) { sound_notes(cue) }
+}
+
+fn sound_notes(cue: Cue) {
   if @audio is none and window.supports("AudioContext") { @audio = AudioContext() }
   context = @audio else return
   for note in notes_for(cue) { sound_note(context, note) }
