@@ -137,6 +137,16 @@ test "the arrow keys go around the map and stop at its edge, and Enter pulls" {
   expect pulls(tab) == "1"
 }
 
+test "the right arrow goes right, but with Alt an arrow is left to the browser" {
+  tab = open_tab("/")
+  tab.focus(square("f3"))
+  tab.press("right")
+  expect tab.is_focused(square("g3"))
+  tab.press("right")
+  tab.press("alt+up")
+  expect tab.is_focused(square("g3"))
+}
+
 test "the shortcuts do what the help says" {
   tab = open_tab("/")
   pull(tab, "c2 e5")
