@@ -1,5 +1,5 @@
 import test_tabs { css, open_tab, wait }
-import ./player { drawn_at, engine_at, news, pull, pulls, square }
+import ./player { drawn_at, engine_at, hurry, news, pull, pulls, square }
 
 with test_tabs
 
@@ -158,6 +158,14 @@ test "the shortcuts do what the help says" {
   expect pulls(tab) == "0"
   tab.press("m")
   expect tab.is_focused(square("e5"))
+}
+
+test "Undo has the key that it has in other programs too" {
+  tab = open_tab("/")
+  hurry(tab)
+  pull(tab, "c2")
+  tab.press("ctrl+z")
+  expect pulls(tab) == "0"
 }
 
 test "the game hears no keys while the help is open" {

@@ -50,7 +50,7 @@ pub fn Plain.is_won_by(self, journey: [Cell]) -> Bool {
   plain.waiting.is_empty()
 }
 
-fn Plain.ahead(self) -> (Int, Int)? {
+pub fn Plain.ahead(self) -> (Int, Int)? {
   (row, column) = @cars[@cars.size - 1]
   next = match @heading {
     :north => (row - 1, column)

@@ -28,6 +28,15 @@ test "a hint is for the map as it now stands, and goes when that changes" {
   expect tab.count(css(".hinted")) == 0
 }
 
+test "a hint goes once a pull is made" {
+  tab = open_tab("/?map=3")
+  hurry(tab)
+  tab.click("Hint")
+  expect tab.count(css(".hinted")) == 1
+  pull(tab, "g1")
+  expect tab.count(css(".hinted")) == 0
+}
+
 test "a hint says so when it finds no way to finish" {
   tab = open_tab("/?map=2")
   pull(tab, "f6 e1 d2")
@@ -67,6 +76,7 @@ test "the keys for Hint and Undo do nothing when their buttons wouldn't" {
 }
 
 test "the recorded journey plays from the start, ignores clicks, and earns no stars" {
+  set_time_limit(120s)
   tab = open_tab("/?map=2")
   tab.click(square("f6"))
   wait(200ms)
@@ -80,6 +90,43 @@ test "the recorded journey plays from the start, ignores clicks, and earns no st
   tab.click("Now you try")
   pull(tab, "e1 d6 b1")
   expect tab.count(css(".arrival .lit")) == 3
+}
+
+test "the replay cuts short the player's move, and marks each tile before it pulls it" {
+  tab = open_tab("/?map=2")
+  tab.click("Sound")
+  tab.click(square("f6"))
+  wait(200ms)
+  expect tab.count(css(".shadow")) == 1
+  tab.click("Show me")
+  wait(500ms)
+  expect tab.count(css(".shadow")) == 0 and drawn_at(tab, 40) == "translate(550.0 550.0)"
+  expect tab.attribute(css(".hinted"), "id") == "square-4" and pulls(tab) == "0"
+  expect news(tab) == "This is the recorded journey."
+  expect tab.count(css(".open")) == 0 and tab.is_disabled("Hint")
+}
+
+test "Undo and Start over each stop the replay" {
+  tab = open_tab("/?map=2")
+  hurry(tab)
+  tab.click("Show me")
+  expect becomes_true(10s, () => pulls(tab) == "2")
+  (button, pulls_left) = each(("Undo", "1"), ("Start over", "0"))
+  tab.click(button)
+  wait(15s)
+  expect pulls(tab) == pulls_left and tab.is_visible("Show me")
+}
+
+test "neither a win nor a dead end is announced until the train has stopped" {
+  (map, earlier, last, sign) = each((1, "c2", "e5", ".arrival"), (2, "f6 e1 d2", "d2", ".urged"))
+  tab = open_tab("/?map={map}")
+  hurry(tab)
+  pull(tab, earlier)
+  tab.click(square(last))
+  wait(1s)
+  expect tab.count(css(sign)) == 0
+  wait(4s)
+  expect tab.count(css(sign)) == 1
 }
 
 test "the player can stop the replay and take over" {

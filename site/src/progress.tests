@@ -18,9 +18,12 @@ test "finishing at par earns three stars, and leads on to the next map" {
 
 test "a longer journey earns fewer stars, and never replaces a better one" {
   tab = open_tab("/?map=3")
+  hurry(tab)
   pull(tab, "e3 g1 b6 e2")
   expect tab.texts(css(".verdict")) == ["4 pulls. It can be done in 3."]
   expect tab.count(css(".arrival .lit")) == 2 and tab.texts(css("#best")) == ["4"]
+  expect tab.name_of(css("nav [aria-current='page']"))
+    == "Map 3, The Wandering Platform, 2 of 3 stars"
   tab.click("Play it again")
   pull(tab, "e3 b6 e6")
   tab.click("Play it again")
@@ -61,6 +64,15 @@ test "each map leads on to the next, and the last to an uncharted one" {
   expect tab.texts(css(".arrival .choices > *")) == ["A new map", "Play it again"]
   tab.click("A new map")
   expect tab.address().starts_with("/?uncharted=")
+}
+
+test "the card that's shown for a win keeps to the half of the map that the engine isn't in" {
+  // These journeys end in the third row and the fourth.
+  (number, high_cards) = each((1, 0), (6, 1))
+  tab = open_tab("/?map={number}")
+  hurry(tab)
+  pull(tab, atlas.chapters[number - 1].journey)
+  expect tab.count(css(".arrival")) == 1 and tab.count(css(".arrival.high")) == high_cards
 }
 
 test "a visit begins at the last map if only that is left, and at the first if none is" {

@@ -14,3 +14,9 @@ test "a coach follows its engine round a bend" {
   expect engine.degrees.round() == -45.0
   expect rounded(coach.at) == (159.0, 150.0) and coach.degrees == 0.0
 }
+
+test "a car on a straight faces the way that it's going" {
+  (exit, degrees) = each((Side.east, 0.0), (:south, 90.0), (:west, 180.0), (:north, -90.0))
+  line = [Car { cell: Cell(1, 1), entry: exit.opposite(), exit }]
+  expect poses(line, distance_to(line), 1).map(pose => pose.degrees.round()) == [degrees]
+}

@@ -1,5 +1,6 @@
 import ./puzzle { Puzzle }
 import ./sketch { Siding }
+import ./tile { Rails }
 
 // The train is in the third row and faces east. The curve at a4 wins, and the straight at a1
 // takes it on toward the lake.
@@ -49,6 +50,12 @@ test "open ground is a dead end if no rails that are left would join" {
     == "The train ran 2 tiles. No track can be laid from here. Undo a pull, or start over."
   expect why_not(game, Cell(3, 0))
     == "Those rails wouldn't join. The next tile needs a rail on its south side."
+}
+
+test "each kind of rail is named by the sides that it joins" {
+  for rails in Rails.all.filter(rails => rails != :crossing) {
+    expect name_of(:track(rails)).ends_with(" from {rails.sides[0].name} to {rails.sides[1].name}")
+  }
 }
 
 test "after the win, the station is empty and nothing more can be pulled" {

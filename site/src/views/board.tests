@@ -117,7 +117,11 @@ fn expect_shown(tab: BrowserTab, plain: Plain) {
   expect tab.count(css(".stop:not(.served)")) == plain.waiting.size
   for station in plain.waiting { expect tab.count(css(".{station.name}.served")) == 0 }
 
+  expect tab.count(css(".rider")) == tab.count(css(".station.served .traveler"))
+
   expect tab.count(css(".arrival")) == if plain.waiting.is_empty() { 1 } else { 0 }
+  expect tab.count(css(".site"))
+    == if plain.ahead() is none or plain.waiting.is_empty() { 0 } else { 1 }
   expect tab.count(css(".urged")) == if open.is_empty() and plain.waiting.size > 0 { 1 } else { 0 }
 }
 

@@ -25,6 +25,25 @@ test "if the engine faces the pulled row, the filler is what will have slid befo
   expect tab.name_of(square("a4")) == "row 4, column 1: meadow"
 }
 
+test "nothing fills the far end if the new rails go there" {
+  tab = open_tab("/?map=10")
+  hurry(tab)
+  pull(tab, "d3")
+  tab.hover(square("g2"))
+  expect tab.attribute(css(".ghost-track"), "transform") == "translate(50 150)"
+  expect tab.count(css(".filler")) == 0 and tab.count(css(".shove")) == 6
+}
+
+test "the preview goes when the pointer leaves the map, and a finger doesn't bring it up" {
+  tab = open_tab("/")
+  tab.hover(square("c2"))
+  expect tab.count(css(".preview")) == 1
+  tab.hover(css(".ticket"))
+  expect tab.count(css(".preview")) == 0
+  tab.finger_down(square("e5"), 10.0, 10.0)
+  expect tab.count(css(".preview")) == 0
+}
+
 test "a hint's pull is previewed, unless the player points at another" {
   tab = open_tab("/?map=3")
   tab.press("h")
