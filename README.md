@@ -17,7 +17,7 @@ as long as the rails join. Drive through every station to collect its passengers
   and any other win earns one. The browser keeps your best for each of the twelve.
 - Pointing at a tile shows what would slide. **Hint** marks the next pull of a shortest way to
   finish, if there's one within par plus one more pulls. **Show me** plays the recorded journey,
-  which earns no stars.
+  which earns no stars, unless you take over and make the last pull yourself.
 - The arrow keys go around the map and Enter pulls. Press `?` for the other keys.
 
 The brief leaves some things open, and here they're decided like this:
@@ -31,29 +31,57 @@ The brief leaves some things open, and here they're decided like this:
 
 ## The rules that it keeps
 
-These are proved, for every map and every pull that returns:
+### What's proved
+
+These hold for every map and every pull:
 
 | Rule | Claimed on |
 |-|-|
-| The map always holds exactly the tiles that it began with. | `Game`, `Railway.pull` |
+| The map always holds exactly the tiles that it began with, and each row keeps its direction. | `Game`, `Railway.pull` |
+| The pulled row slides shut, and the displaced ground fills its far end. Every other row stays still, apart from the square where the new tile is laid. | `Railway.pull` |
 | A row with any part of the train on it doesn't slide. It changes only where the new tile is laid, and nothing changes under the train. | `Railway.pull` |
 | The train always stands on one unbroken line of rails, and goes forward only across rails that join. | `Railway`, `Railway.pull`, `Car.next` |
+| The train runs until the rails end, everyone is aboard or it has made a lap, and no further. | `Railway.pull` |
 | Only loose track is pulled, and it ends up before the engine. Water, bridges and stations are never dug up. | `Railway.pull` |
-| A station's passengers board when the engine comes to it, and not otherwise. | `Railway.pull` |
-| A pull that's refused changes nothing. | `Railway.pull`, `Game.pull` |
+| A pull is allowed just when someone is waiting, the tile is loose track that would join, its row is free of the train, and the engine faces a square with nothing in the way but ground or loose track. One that's refused changes nothing. | `Railway.refusal`, `Railway.pull` |
+| Someone waits at each station to begin with, and nowhere else. They board when the engine comes to their station, and not otherwise. | `Railway.of`, `Railway`, `Railway.pull` |
+| Working out a pull always ends, and never panics. | `Railway.pull` |
+| A game begins at its map's start. A pull in it does just what the rules above say, and counts as one. It's stuck just when someone is waiting and no pull is allowed. | `Game.new`, `Game.pull`, `Game.is_stuck` |
+| The search behind Hint gives a journey that wins, and no shorter one does. If it gives none, there's none within its limit. | `shortest_journey` |
+| An uncharted map has a par of five or six, which can't be beaten. | `survey` |
+| A count of pulls is worth the stars that are listed above. | `stars_for` |
+| No address names a numbered map that isn't there. | `place_in` |
+| The page asks for no sound while Sound is off, and animates a move only after the browser has said that reduced motion is off. | the top of app.stet |
+
+The proofs stop here:
+
+- Apart from that of `Railway.pull`, they're about calls that return, and they all assume that memory
+  doesn't run out. The search for an uncharted map isn't proved to end.
+- They take as given which sides each shape of rail joins, and don't say which reason a
+  refusal gives.
+- The last row rests on Stet's experimental model of a page, and doesn't cover the style sheets'
+  own animations. Nothing else about the page is proved, such as which square a click pulls, which
+  limit Hint gives its search, or which game Undo brings back.
+
+### What's checked as it runs
 
 Every map has a recorded complete journey. That's checked each time that a map is made, by playing
-the journey through the rules, and it's proved that no `Puzzle` can be made without passing.
+the journey through the rules. It's proved that the check passes just the journeys that win, and
+that no `Puzzle` can be made without one.
 
-These are only tested:
+### What's only tested
 
-- That a fair pull is allowed, that the right tiles slide the right way, and that the train runs as
-  far as it should. Generated games are compared with a second, plain version of the rules.
-- That all twelve maps pass their check, and that par can't be beaten on them or on 25 uncharted
-  maps. The search for an uncharted map isn't proved to end. In 60 tries it took at most 0.2 seconds.
-- All that the page shows and does: the drawing, the animation, hints, the replay, stars, saving,
-  keys and the fit on a phone. The tests check when each sound is due, but nothing checks how it
-  sounds.
+- That all twelve maps pass that check, and that their pars can't be beaten. The proved search finds
+  no shorter journey on any of them.
+- That an uncharted address keeps its map. The tests fix what 62 seeds give, and open one of them
+  in the page. Each of the 99,999 seeds was also tried once, in a native build and outside the
+  tests. All gave a map, and the slowest took 0.4 seconds.
+- That a second, plain version of the rules agrees, on generated games and on recorded journeys.
+- That the page shows what the rules did. It's played beside the plain version on all twelve maps,
+  and its tiles, cars, padlocks and ticket are compared after each pull, refusal and undo.
+- The rest of the page: the pictures, the preview, the animation, the reasons for refusals, hints,
+  the replay, the stars that it shows, saving, keys and the fit on a phone. The tests hear which
+  sounds are asked for, but nothing checks that the browser then plays them, or how they sound.
 
 To run it all, use `stet prove --thorough` and `stet test --thorough --scripts`. Some tests need
 Chromium.
