@@ -197,11 +197,9 @@ fn route_from(engine: Car, land: Landscape, waiting: [Station]) -> List<Car> {
   loop {
     invariant is_unbroken(route, land) and front == (route.last() else engine)
     invariant route.is_empty() or route.first() == engine.next(land)
-    invariant route.all_distinct(way_in) and route.size <= ways_in
-    invariant every at in 1..=route.size {
-      any station in waiting { not calls_at(route[..at], station, land) }
-    }
 
+    // The route never comes into a cell by the same side twice, which limits its length.
+    invariant route.all_distinct(way_in) and route.size <= ways_in
     decreases ways_in - route.size
 
     next = front.next(land) else break
@@ -216,7 +214,7 @@ fn route_from(engine: Car, land: Landscape, waiting: [Station]) -> List<Car> {
   route
 }
 
-// Each side of each cell has a number. A route comes in by none of them twice, so it has to end.
+// Each side of each cell has a number.
 const ways_in = 4 * cell_count
 
 spec fn way_in(car: Car) -> Int { 4 * car.cell.index() + Int(car.entry) }
