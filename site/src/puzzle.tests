@@ -29,3 +29,16 @@ test "the solver finds the shortest journey, if it's allowed enough pulls" {
   expect journey.size == 3 and Puzzle.of(halt(), journey) is not none
   expect solver.shortest_journey(halt(), 2) is none
 }
+
+test "a journey isn't recorded if it leaves out a second platform of the same name" {
+  text = """
+    < . ─ . . . . a
+    > . . . . . . .
+    < ─ ─ . A . . .
+    > . . . . . . .
+    < . . . . . . .
+    > . . . . . . .
+    """
+  start = sketch.read(text, Siding { tail: Cell(2, 0), entry: :west })
+  expect not (start is some(railway) and Puzzle.of(railway, [Cell(0, 1)]) is not none)
+}
