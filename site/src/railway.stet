@@ -29,6 +29,12 @@ pub type Railway {
   claim every station in @waiting {
     any tile in @land.tiles { tile.terrain.is_station(station) }
   }
+  // Passengers are known by their station, so calling at one platform mustn't empty another.
+  claim every station: Station { platform_count(@land, station) <= 1 }
+
+spec fn platform_count(land: Landscape, station: Station) -> Int {
+  land.tiles.count(tile => tile.terrain is :station(found, _) and found == station)
+}
 
 // Someone is waiting at every station. Returns none unless the train is on rails that join.
 pub fn Railway.of(take land: Landscape, take train: List<Car>) -> Railway? {
