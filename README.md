@@ -44,7 +44,7 @@ These hold for every map and every pull:
 | The train runs until the rails end, everyone is aboard or it has made a lap, and no further. | `Railway.pull` |
 | Only loose track is pulled, and it ends up before the engine. Water, bridges and stations are never dug up. | `Railway.pull` |
 | A pull is allowed just when someone is waiting, the tile is loose track that would join, its row is free of the train, and the engine faces a square with nothing in the way but ground or loose track. One that's refused changes nothing. | `Railway.refusal`, `Railway.pull` |
-| Someone waits at each station to begin with, and nowhere else. They board when the engine comes to their station, and not otherwise. | `Railway.of`, `Railway`, `Railway.pull` |
+| No station is on a map twice. Someone waits at each one to begin with, and nowhere else. They board when the engine comes to their station, and not otherwise. | `Railway.of`, `Railway`, `Railway.pull` |
 | Working out a pull always ends, and never panics. | `Railway.pull` |
 | A game begins at its map's start. A pull in it does just what the rules above say, and counts as one. It's stuck just when someone is waiting and no pull is allowed. | `Game.new`, `Game.pull`, `Game.is_stuck` |
 | The search behind Hint gives a journey that wins, and no shorter one does. If it gives none, there's none within its limit. | `shortest_journey` |

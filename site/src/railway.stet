@@ -36,9 +36,13 @@ spec fn platform_count(land: Landscape, station: Station) -> Int {
   land.tiles.count(tile => tile.terrain is :station(found, _) and found == station)
 }
 
-// Someone is waiting at every station. Returns none unless the train is on rails that join.
+// Someone is waiting at every station. Returns none unless the train is on rails that join, and
+// no station is on the map twice.
 pub fn Railway.of(take land: Landscape, take train: List<Car>) -> Railway? {
-  claim (result is not none) == (2 <= train.size <= 3 and is_unbroken(train, land))
+  claim (result is not none)
+    == (2 <= train.size <= 3
+      and is_unbroken(train, land)
+      and every station: Station { platform_count(land, station) <= 1 })
   claim if result is some(railway) { railway.land == land and railway.train == train }
   claim if result is some(railway) {
     every tile in railway.land.tiles {
@@ -47,6 +51,10 @@ pub fn Railway.of(take land: Landscape, take train: List<Car>) -> Railway? {
   }
 
   if not (2 <= train.size <= 3 and is_unbroken(train, land)) { return none }
+  for station in Station.all {
+    if land.tiles.count(tile => tile.terrain.is_station(station)) > 1 { return none }
+  }
+
   waiting = Station.all.filter(station => land.tiles.any(tile => tile.terrain.is_station(station)))
   Railway { land, train, waiting }
 }

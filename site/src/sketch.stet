@@ -9,8 +9,8 @@ import ./train { Car }
 // Where a train's last coach stands, the side that it came in by, and how many cars there are.
 pub data Siding { tail: Cell, entry: Side, cars: Int = 2 }
 
-// Returns none if the sketch is the wrong size or has an unknown mark, or the train is off the
-// rails.
+// Returns none if the sketch is the wrong size, has an unknown mark or repeats a station, or if the
+// train is off the rails.
 pub fn read(sketch: Str, siding: Siding) -> Railway? {
   var tiles = List<Tile>(), drifts = List<Drift>()
   for line in sketch.lines() {

@@ -22,8 +22,8 @@ fn mark_for(terrain: Terrain) -> Text {
 const every_mark = """
   < . T s w o ~ =
   > ─ ─ │ └ ┘ ┌ ┐
-  < ┼ A a B b C c
-  > D d . . . . .
+  < ┼ A . B . . C
+  > D . . . . . .
   > . . . . . . .
   < . . . . . . .
   """
@@ -31,8 +31,10 @@ const every_mark = """
 const siding = Siding { tail: Cell(1, 0), entry: :west }
 
 test "each mark stands for a terrain of its own, and each tile is numbered by its place" {
-  railway = read(every_mark, siding) else panic("a bad sketch")
-  expect draw(railway.land) == every_mark
+  upright = every_mark.replace("A . B . . C\n> D", "a . b . . c\n> d")
+  text = each(every_mark, upright)
+  railway = read(text, siding) else panic("a bad sketch")
+  expect draw(railway.land) == text
   expect railway.land.tiles.map(tile => tile.id) == List.filled_by(42, place => place)
 }
 
@@ -41,5 +43,5 @@ test "a sketch is refused if a line has no drift" {
 }
 
 test "a sketch is refused if a long row makes up for a short one" {
-  expect read(every_mark.replace(" c\n> D", "\n> c D"), siding) is none
+  expect read(every_mark.replace(" C\n> D", "\n> C D"), siding) is none
 }
