@@ -216,3 +216,10 @@ test "the map's rails and stations are drawn the way that they run" {
   expect tab.count(css(".rider.bramble")) == 3 and tab.count(css(".rider")) == 3
   expect tab.attribute(css(".held"), "transform") == "translate(350 250) scale(1 1)"
 }
+
+test "with reduced motion, a double click doesn't also pull the tile that slides under it" {
+  tab = open_tab("/?map=2")
+  tab.set_reduced_motion(true)
+  tab.double_click(square("d2"))
+  expect pulls(tab) == "1"
+}
