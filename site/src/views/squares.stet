@@ -70,7 +70,8 @@ view Square(cell: Cell, on.aim: Cell?) {
     on.blur={on.aim(none)}
     on.click={
       on.aim(none)
-      play.pull(cell)
+      // By the second click of a double click, another tile may have slid here.
+      if event.click_count <= 1 { play.pull(cell) }
     }
   ></button>
 }
