@@ -1,0 +1,105 @@
+#!/usr/bin/env python3
+"""Tests the built site for what a page test has no way to set up or to read."""
+import functools
+import http.server
+import json
+import os
+import shutil
+import subprocess
+import tempfile
+import threading
+import time
+import unittest
+
+CHROMIUM = os.environ.get("CHROME_PATH") or shutil.which("chromium") or "chrome-headless-shell"
+
+
+class QuietHandler(http.server.SimpleHTTPRequestHandler):
+    def log_message(self, *_):
+        pass
+
+
+class Tab:
+    """A tab of the built site, which is driven by Chromium's DevTools protocol."""
+
+    def __init__(self):
+        handler = functools.partial(QuietHandler, directory=os.environ["SITE"])
+        self.server = http.server.ThreadingHTTPServer(("127.0.0.1", 0), handler)
+        threading.Thread(target=self.server.serve_forever, daemon=True).start()
+
+        # Chromium reads commands from descriptor 3, and answers on 4.
+        self.profile = tempfile.mkdtemp()
+        self.browser = subprocess.Popen(
+            ["sh", "-c", 'exec "$@" 3<&0 4>&1 >/dev/null 2>&1', "sh", CHROMIUM, "--headless",
+             "--no-sandbox", "--disable-background-networking", "--remote-debugging-pipe",
+             "--window-size=1280,900", f"--user-data-dir={self.profile}"],
+            stdin=subprocess.PIPE, stdout=subprocess.PIPE)
+        self.unread = b""
+        self.session = {}
+        target = self.send("Target.createTarget", url="about:blank")
+        self.session = self.send("Target.attachToTarget", flatten=True, **target)
+        self.send("Page.enable")
+
+    def close(self):
+        self.browser.terminate()
+        self.browser.communicate()
+        self.server.shutdown()
+        self.server.server_close()
+        shutil.rmtree(self.profile, ignore_errors=True)
+
+    def send(self, method, **params):
+        command = {"id": 1, "method": method, "params": params, **self.session}
+        self.browser.stdin.write(json.dumps(command).encode() + b"\0")
+        self.browser.stdin.flush()
+        while "id" not in (reply := self.receive()):
+            pass
+        assert "result" in reply, reply
+        return reply["result"]
+
+    def receive(self):
+        while b"\0" not in self.unread:
+            more = self.browser.stdout.read1()
+            assert more, "Chromium has gone"
+            self.unread += more
+        message, self.unread = self.unread.split(b"\0", 1)
+        return json.loads(message)
+
+    def run(self, script):
+        reply = self.send("Runtime.evaluate", expression=script, awaitPromise=True)
+        assert "exceptionDetails" not in reply, reply
+        return reply["result"].get("value")
+
+    def wait_for(self, selector):
+        deadline = time.monotonic() + 30
+        while not self.run(f"document.querySelector({selector!r}) != null"):
+            assert time.monotonic() < deadline, f"{selector} never appeared"
+            time.sleep(0.05)
+
+    def visit(self, address):
+        self.send("Page.navigate", url=f"http://127.0.0.1:{self.server.server_port}{address}")
+        self.wait_for(".tile")
+
+    def set_media(self, features):
+        listed = [{"name": name, "value": value} for name, value in features.items()]
+        self.send("Emulation.setEmulatedMedia", features=listed)
+
+    def picture(self):
+        self.run("document.getAnimations().forEach(animation => animation.finish())")
+        return self.send("Page.captureScreenshot")["data"]
+
+
+class BuiltSite(unittest.TestCase):
+    def setUp(self):
+        self.tab = Tab()
+        self.addCleanup(self.tab.close)
+
+    def test_a_tile_glows_in_high_contrast(self):
+        self.tab.set_media({"forced-colors": "active", "prefers-reduced-motion": "reduce"})
+        self.tab.visit("/?map=1")
+        marked = self.tab.picture()
+        self.tab.run("document.querySelector('.open').classList.remove('open')")
+        self.assertTrue(self.tab.picture() != marked, "the page looks the same without .open")
+
+
+if __name__ == "__main__":
+    unittest.main()
