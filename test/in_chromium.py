@@ -2,6 +2,7 @@
 """Tests the built site for what a page test has no way to set up or to read."""
 import functools
 import http.server
+import itertools
 import json
 import os
 import shutil
@@ -76,8 +77,19 @@ class Tab:
             time.sleep(0.05)
 
     def visit(self, address):
+        self.run("document.body?.remove()")  # So that the last page's tiles don't end the wait.
         self.send("Page.navigate", url=f"http://127.0.0.1:{self.server.server_port}{address}")
         self.wait_for(".tile")
+
+    def click(self, selector):
+        box = f"document.querySelector({selector!r}).getBoundingClientRect()"
+        x, y = self.run(f"{box}.x + {box}.width / 2"), self.run(f"{box}.y + {box}.height / 2")
+        for kind in ["mousePressed", "mouseReleased"]:
+            self.send("Input.dispatchMouseEvent", type=kind, x=x, y=y, button="left", clickCount=1)
+
+    def press(self, key):
+        for kind in ["keyDown", "keyUp"]:
+            self.send("Input.dispatchKeyEvent", type=kind, key=key)
 
     def set_media(self, features):
         listed = [{"name": name, "value": value} for name, value in features.items()]
@@ -93,12 +105,19 @@ class BuiltSite(unittest.TestCase):
         self.tab = Tab()
         self.addCleanup(self.tab.close)
 
-    def test_a_tile_glows_in_high_contrast(self):
-        self.tab.set_media({"forced-colors": "active", "prefers-reduced-motion": "reduce"})
-        self.tab.visit("/?map=1")
-        marked = self.tab.picture()
-        self.tab.run("document.querySelector('.open').classList.remove('open')")
-        self.assertTrue(self.tab.picture() != marked, "the page looks the same without .open")
+    def test_each_mark_on_the_map_shows_in_each_theme(self):
+        for scheme, forced in itertools.product(["light", "dark"], ["none", "active"]):
+            theme = {"prefers-color-scheme": scheme, "forced-colors": forced}
+            self.tab.set_media({**theme, "prefers-reduced-motion": "reduce"})
+            self.tab.visit("/?map=6")
+            self.tab.click("#square-22")  # This pull serves Bramble.
+            self.tab.press("h")
+            self.tab.wait_for(".hinted")
+            for mark in ["hinted", "open", "site", "held", "served"]:
+                with self.subTest(mark=mark, **theme):
+                    marked = self.tab.picture()
+                    self.tab.run(f"document.querySelector('.{mark}').classList.remove('{mark}')")
+                    self.assertTrue(self.tab.picture() != marked, "the mark can't be seen")
 
 
 if __name__ == "__main__":
