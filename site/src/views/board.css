@@ -1,4 +1,6 @@
 .board { position: relative; container-type: inline-size; user-select: none; -webkit-user-select: none }
+/* The map keeps its own colors in a high-contrast theme, which would put out the tiles' glow. */
+.board { forced-color-adjust: none }
 svg { display: block; width: 100%; overflow: visible }
 
 .tray { fill: #c99a62; stroke: #a97a46; stroke-width: 3; filter: drop-shadow(0 8px 0 #8a5f35) }
