@@ -14,6 +14,32 @@ import unittest
 
 CHROMIUM = os.environ.get("CHROME_PATH") or shutil.which("chromium") or "chrome-headless-shell"
 
+# Notes the pitch that each tone begins at, and the loudest sample that goes to the speaker.
+EAR = """
+  var pitches = [], loudest = 0, meter
+  const {connect} = AudioNode.prototype, {setValueAtTime} = AudioParam.prototype
+  const {start} = OscillatorNode.prototype
+  AudioParam.prototype.setValueAtTime = function (value, time) {
+    this.first ??= value
+    return setValueAtTime.call(this, value, time)
+  }
+  OscillatorNode.prototype.start = function (time) {
+    pitches.push(this.frequency.first)
+    start.call(this, time)
+  }
+  AudioNode.prototype.connect = function (next) {
+    if (next == this.context.destination) {
+      connect.call(this, meter ??= new AnalyserNode(this.context, {fftSize: 32768}))
+    }
+    return connect.call(this, next)
+  }
+  setInterval(() => {
+    const samples = new Float32Array(32768)
+    meter?.getFloatTimeDomainData(samples)
+    loudest = Math.max(loudest, ...samples)
+  }, 200)
+"""
+
 
 class QuietHandler(http.server.SimpleHTTPRequestHandler):
     def log_message(self, *_):
@@ -118,6 +144,19 @@ class BuiltSite(unittest.TestCase):
                     marked = self.tab.picture()
                     self.tab.run(f"document.querySelector('.{mark}').classList.remove('{mark}')")
                     self.assertTrue(self.tab.picture() != marked, "the mark can't be seen")
+
+    def test_each_sound_of_a_game_reaches_the_speaker(self):
+        self.tab.visit("/?map=1")
+        self.tab.run(EAR)
+        self.tab.click("#square-9")
+        self.tab.wait_for("#square-18.site")  # The train has stopped.
+        self.tab.click("#square-32")
+        self.tab.wait_for(".arrival")
+        self.assertGreater(self.tab.run("loudest"), 0.05)
+        first_pitches = dict(lift=260, clack=880, thud=170, chuff=130, bell=1046.5, whistle=587.3)
+        heard = list(dict.fromkeys(json.loads(self.tab.run("JSON.stringify(pitches)"))))
+        self.assertEqual([pitch for pitch in heard if pitch in first_pitches.values()],
+                         list(first_pitches.values()))
 
 
 if __name__ == "__main__":
