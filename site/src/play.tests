@@ -187,3 +187,30 @@ test "stopping the replay in its last move doesn't win the map" {
   tab.click("Stop")
   expect tab.is_visible("Now you try") and news(tab) == "" and tab.count(css(".lit")) == 0
 }
+
+test "a journey that's nearly done outlasts a reload" {
+  tab = open_tab("/?map=12")
+  hurry(tab)
+  pull(tab, "d4 a1 d4 a2 d5 g5 g6")
+  tab.reload()
+  expect pulls(tab) == "7"
+}
+
+test "a journey outlasts a look at another map" {
+  tab = open_tab("/?map=3")
+  hurry(tab)
+  pull(tab, "e3 g1")
+  tab.click("Map 4, Second Hand")
+  tab.back()
+  expect pulls(tab) == "2"
+}
+
+test "the player can go back to their journey after Show me" {
+  tab = open_tab("/?map=3")
+  hurry(tab)
+  pull(tab, "e3 g1")
+  tab.click("Show me")
+  wait(20s)
+  tab.click("Back to my journey")
+  expect pulls(tab) == "2"
+}
