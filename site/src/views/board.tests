@@ -2,6 +2,7 @@ import random { Rng }
 import test_tabs { BrowserTab, css, open_tab, wait }
 import ../atlas
 import ../grid { all_cells }
+import ../outing { Outing, Place }
 import ../plain_railway { Plain }
 import ../player { hurry, is_drawn_as, padlocked_rows, pull, pulls }
 
@@ -49,6 +50,73 @@ test "the page shows what the plain rules say, through a wandering game and then
   game.make(:start_over)
   for gap in puzzle.journey { game.make(:pull(gap)) }
   expect game.plain.waiting.is_empty()
+}
+
+type Interruption = reload | new_tab | other_map | other_tab | replay(Duration) | stopped_replay
+
+const interruptions: List<Interruption> = [
+  :reload,
+  :new_tab,
+  :other_map,
+  :other_tab,
+  :replay(0s),
+  :replay(2s),
+  :replay(30s),
+  :stopped_replay,
+]
+
+test "whatever interrupts a game, the player gets it back, with all that they could undo" {
+  set_time_limit(120s)
+  (seed, place) = each((1, Place.chapter(3)), (2, Place.chapter(12)), (3, Place.uncharted(2)))
+  start = Outing(place).puzzle.start
+  var game = Match { tab: open_tab("/{place.address()}"), plain: plain_railway.from(start) }
+  var rng = random.new(seed)
+  hurry(game.tab)
+  for interruption in rng.sample(interruptions + interruptions, 2 * interruptions.size) {
+    game.make(any_step(game.plain, edit rng))
+    if game.plain.waiting.is_empty() { game.make(:undo) }
+    game.interrupt(interruption)
+    expect pulls(game.tab) == "{game.earlier.size}"
+    expect_shown(game.tab, game.plain)
+  }
+
+  while not game.earlier.is_empty() { game.make(:undo) }
+}
+
+fn Match.interrupt(edit self, interruption: Interruption) {
+  address = @tab.address()
+  match interruption {
+    :reload => @tab.reload()
+    :new_tab => {
+      @tab.close()
+      @tab = open_tab(address)
+      @tab.set_frame_rate(4)
+    }
+    :other_map => {
+      @tab.click("Map 2, Round the Bend")
+      @tab.press("r")
+      pull(@tab, "f6")
+      @tab.back()
+    }
+    :other_tab => {
+      open_tab(address).close()
+      @tab.reload()
+    }
+    :replay(_) | :stopped_replay if @earlier.is_empty() => {}  // There's no journey to go back to.
+    :replay(time) => {
+      @tab.click("Show me")
+      wait(time)
+      @tab.click("Back to my journey")
+    }
+    :stopped_replay => {
+      @tab.click("Show me")
+      wait(5s)
+      @tab.click("Stop")
+      @tab.click(css(".square[aria-label*='engine']"))  // This is refused.
+      @tab.press("z")
+      @tab.reload()
+    }
+  }
 }
 
 fn any_step(plain: Plain, edit rng: Rng) -> Step {
