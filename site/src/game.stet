@@ -6,7 +6,7 @@ import ./railway { Move, Railway }
 pub type Game {
   pub readonly puzzle: Puzzle,
   pub readonly railway: Railway,
-  pub readonly pulls: Int,
+  pub readonly journey: List<Cell>,  // The pulls that have been made so far.
 }
   // However it's played, the map holds exactly the tiles that it began with.
   claim is_permutation(@railway.land.tiles, @puzzle.start.land.tiles)
@@ -14,13 +14,15 @@ pub type Game {
   claim @railway.land.drifts == @puzzle.start.land.drifts
 
 pub fn Game.new(take puzzle: Puzzle) -> Game {
-  claim result.puzzle == puzzle and result.railway == puzzle.start and result.pulls == 0
+  claim result.puzzle == puzzle and result.railway == puzzle.start and result.journey.size == 0
 
-  Game { railway: puzzle.start, puzzle, pulls: 0 }
+  Game { railway: puzzle.start, puzzle, journey: [] }
 }
 
+pub fn Game.pulls(self) -> Int { @journey.size }
+
 pub fn Game.pull(edit self, gap: Cell) -> Move {
-  claim if fails { identical(self, old self) } else { @pulls == old @pulls + 1 }
+  claim if fails { identical(self, old self) } else { @journey == old @journey + [gap] }
   claim @puzzle == old @puzzle
 
   // It's refused just when `Railway.pull` would be, and otherwise does and returns just the same.
@@ -28,7 +30,7 @@ pub fn Game.pull(edit self, gap: Cell) -> Move {
   claim if succeeds { old @railway.after(gap) == (@railway, result) }
 
   move = @railway.pull(gap)
-  @pulls += 1
+  @journey.push(gap)
   move
 }
 

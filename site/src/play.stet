@@ -95,7 +95,7 @@ fn make_move(gap: Cell) {
 
 fn save_if_won() {
   if @is_demonstration or not @game.railway.is_complete() { return }
-  if @outing.place is :chapter(number) { progress.record(number, @game.pulls) }
+  if @outing.place is :chapter(number) { progress.record(number, @game.pulls()) }
 }
 
 // The search has a limit, since each further pull makes it several times slower.

@@ -21,7 +21,7 @@ pub view Arrival() {
 view Invitation() {
   <div class="words">
     <h2>"That's how it's done"</h2>
-    <p class="verdict">"The recorded journey takes {play.game.pulls} pulls."</p>
+    <p class="verdict">"The recorded journey takes {play.game.pulls()} pulls."</p>
   </div>
   <div class="choices">
     <button class="primary" autofocus on.click={play.start_over()}>"Now you try"</button>
@@ -29,7 +29,7 @@ view Invitation() {
 }
 
 view Award() {
-  pulls = play.game.pulls
+  pulls = play.game.pulls()
   par = play.game.puzzle.par()
 
   <div class="award"><Stars count={stars_for(pulls, par)}/></div>

@@ -18,7 +18,7 @@ pub view Ticket() {
       }
     </ul>
     <dl class="tally">
-      <div><dt>"Pulls"</dt><dd id="pulls">"{play.game.pulls}"</dd></div>
+      <div><dt>"Pulls"</dt><dd id="pulls">"{play.game.pulls()}"</dd></div>
       <div><dt>"Par"</dt><dd id="par">"{play.game.puzzle.par()}"</dd></div>
       if play.outing.place is :chapter(number) and progress.best(number) is some(best) {
         <div><dt>"Your best"</dt><dd id="best">"{best}"</dd></div>
