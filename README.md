@@ -18,6 +18,10 @@ as long as the rails join. Drive through every station to collect its passengers
 - Pointing at a tile shows what would slide. **Hint** marks the next pull of a shortest way to
   finish, if there's one within par plus one more pulls. **Show me** plays the recorded journey,
   which earns no stars, unless you take over and make the last pull yourself.
+- The browser keeps your unfinished journey on each map, until you win or start over. Show me sets
+  it aside, and **Back to my journey** returns to it, unless you've started over or made a pull in
+  the replay's game. If two tabs play one map, the one that moved last is kept.
+- A double click is one pull.
 - The arrow keys go around the map and Enter pulls. Press `?` for the other keys.
 
 The brief leaves some things open, and here they're decided like this:

@@ -136,6 +136,7 @@ class BuiltSite(unittest.TestCase):
             theme = {"prefers-color-scheme": scheme, "forced-colors": forced}
             self.tab.set_media({**theme, "prefers-reduced-motion": "reduce"})
             self.tab.visit("/?map=6")
+            self.tab.press("r")
             self.tab.click("#square-22")  # This pull serves Bramble.
             self.tab.press("h")
             self.tab.wait_for(".hinted")

@@ -1,4 +1,5 @@
 // The squares of the map, and how they lie beside each other.
+import json { Json }
 
 pub const row_count = 6
 pub const column_count = 7
@@ -18,6 +19,7 @@ pub type Column = Int where 0 <= it < column_count
 
 // Row 0 is the northernmost, and column 0 the westernmost.
 pub data Cell { row: Row, column: Column }
+pub Cell is Json
 
 pub fn Cell.new(row: Row, column: Column) -> Cell { Cell { row, column } }
 

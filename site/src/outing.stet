@@ -1,4 +1,5 @@
 // Which map is being played, and how the address names it.
+import json { Json }
 import ./atlas
 import ./puzzle { Puzzle }
 import ./surveyor
@@ -9,6 +10,7 @@ pub type Seed = Int where 1 <= it <= last_seed
 
 // A map of the main line has a number from 1, and an uncharted one is made from its seed.
 pub type Place = chapter(Int) | uncharted(Seed)
+pub Place is Json
 
 pub fn Place.address(self) -> Href {
   match self {

@@ -9,6 +9,7 @@ import ./progress
 import ./scene { at_rest }
 import ./solver
 import ./stage
+import ./unfinished
 import ./words
 
 const opening_news = "Choose a glowing tile to lay it before the engine."
@@ -23,7 +24,8 @@ pub var news: Text = opening_news
 // The tile that a hint, or the replay, is pointing out.
 pub var hint: Cell? = none
 
-// Whether the latest pull was the replay's, which earns no stars.
+// Whether the game is the replay's, which earns no stars and isn't saved. It becomes the player's
+// if they make a pull in it.
 pub var is_demonstration = false
 
 pub live shown = stage.frame else at_rest(@game.railway)
@@ -32,12 +34,15 @@ pub live is_stuck = not @is_moving and @game.is_stuck()
 pub live has_arrived = not @is_moving and @game.railway.is_complete()
 pub live can_undo = @history.can_undo()
 pub live can_ask_for_hint = not @is_moving and not @game.railway.is_complete()
+pub live can_resume = @is_demonstration and not unfinished.journey(@outing.place).is_empty()
 
 // An address that names no map leads to the first one that's still to be finished.
 fn wanted_place() -> Place {
   named = place_in(router.query("map"), router.query("uncharted"))
   named else :chapter(progress.first_unfinished() else 1)
 }
+
+task resume_on_loading { resume() }
 
 task follow_address {
   restart on router.url
@@ -46,8 +51,22 @@ task follow_address {
   router.replace(place.address())
   if place != @outing.place {
     @outing = Outing(place)
-    start_over()
+    resume()
   }
+}
+
+// Brings back the player's unfinished journey on this map. If the map has changed since that was
+// saved, it goes as far as the rules allow.
+pub fn resume() {
+  interrupt()
+  reset()
+  for gap in unfinished.journey(@outing.place) {
+    before = copy @game
+    _ = @game.pull(gap) catch _ { break }
+    @history.record(before)
+  }
+
+  if @game.pulls() > 0 { @news = words.welcome_back(@game) }
 }
 
 pub fn explore() {
@@ -59,7 +78,6 @@ pub action pull(gap: Cell) {
   skip if running
 
   if replay.running { return }
-  if not @game.railway.is_complete() { @is_demonstration = false }
   await make_move(gap)
 }
 
@@ -74,11 +92,11 @@ pub action replay() {
     await sleep(300ms)
     @hint = gap
     await sleep(900ms)
-    await make_move(gap)
+    await make_move(gap, is_replayed: true)
   }
 }
 
-fn make_move(gap: Cell) {
+fn make_move(gap: Cell, is_replayed: Bool = false) {
   before = copy @game
   move = @game.pull(gap) catch refusal {
     @news = words.explain(refusal, before.railway, gap)
@@ -88,14 +106,18 @@ fn make_move(gap: Cell) {
   @history.record(before)
   @hint = none
   @news = ""
-  save_if_won()
+  @is_demonstration = is_replayed
+  save()
   await stage.show(Motion { before: before.railway, move, after: @game.railway })
   @news = words.report(move, before.railway, @game)
 }
 
-fn save_if_won() {
-  if @is_demonstration or not @game.railway.is_complete() { return }
-  if @outing.place is :chapter(number) { progress.record(number, @game.pulls()) }
+fn save() {
+  if @is_demonstration { return }
+  unfinished.keep(@outing.place, @game)
+  if @game.railway.is_complete() and @outing.place is :chapter(number) {
+    progress.record(number, @game.pulls())
+  }
 }
 
 // The search has a limit, since each further pull makes it several times slower.
@@ -116,18 +138,21 @@ pub fn undo() {
   if not @can_undo { return }
   interrupt()
   @history.undo(edit @game)
+  save()
   @news = "That pull is taken back."
 }
 
 pub fn start_over() {
   interrupt()
   reset()
+  save()
 }
 
 fn reset() {
   stage.clear()
   @hint = none
   @game = Game(@outing.puzzle)
+  @is_demonstration = false
   @history.clear()
   @news = opening_news
 }

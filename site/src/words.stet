@@ -67,10 +67,18 @@ pub fn report(move: Move, before: Railway, game: Game) -> Text {
     text += " and called at {served.map(station => Text(station.title)).join(" and ")}"
   }
 
+  with_any_dead_end("{text}.", game)
+}
+
+pub fn welcome_back(game: Game) -> Text {
+  with_any_dead_end("The train is where you left it.", game)
+}
+
+fn with_any_dead_end(news: Str, game: Game) -> Text {
   if game.is_stuck() {
-    "{text}. {dead_end(game.railway)} Undo a pull, or start over."
+    "{news} {dead_end(game.railway)} Undo a pull, or start over."
   } else {
-    "{text}."
+    news
   }
 }
 

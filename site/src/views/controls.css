@@ -1,6 +1,7 @@
 .controls { display: grid; grid-template-columns: 1fr 1fr; gap: 0.6rem }
 
 button { min-height: 2.75rem }
+.resume { grid-column: 1 / -1 }
 button:disabled { opacity: 0.45 }
 .controls button.urged:enabled { background: var(--brass); color: var(--ink) }
 

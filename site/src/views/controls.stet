@@ -19,5 +19,10 @@ pub view Controls() {
         <Icon name={icons.play}/>"Show me"
       }
     </button>
+    if play.can_resume {
+      <button class="resume" on.click={play.resume()}>
+        <Icon name={icons.arrow_left}/>"Back to my journey"
+      </button>
+    }
   </div>
 }

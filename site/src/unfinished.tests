@@ -1,0 +1,90 @@
+import test_tabs { css, open_blank_tab, open_tab, wait }
+import ./player { hurry, news, pull, pulls, square }
+
+with test_tabs
+
+const storage_key = "borrowed-track.unfinished"
+
+test "a pull is kept though the train is still moving, and the journey can go on to win" {
+  tab = open_tab("/")
+  hurry(tab)
+  tab.click(square("c2"))
+  expect tab.stored(:local, storage_key) == saved_on_first_map(`{"row":1,"column":2}`)
+  tab.visit("/")
+  expect pulls(tab) == "1" and news(tab) == "The train is where you left it."
+  pull(tab, "e5")
+  expect tab.texts(css("#best")) == ["2"]
+}
+
+test "nothing is kept of a journey that's won, undone or started over" {
+  tab = open_tab("/")
+  hurry(tab)
+  pull(tab, "c2")
+  tab.click(each(square("e5"), "Undo", "Start over"))
+  tab.reload()
+  expect pulls(tab) == "0" and tab.stored(:local, storage_key) == `{"journeys":[]}`
+}
+
+test "a journey that was left at a dead end says so again" {
+  tab = open_tab("/?map=2")
+  hurry(tab)
+  pull(tab, "f6 e1 d2 d2")
+  tab.reload()
+  expect news(tab)
+    == "The train is where you left it. It has come to the edge of the map. Undo a pull, or start over."
+}
+
+test "the way back from the replay is offered only while there's a journey to go back to" {
+  tab = open_tab("/?map=3")
+  hurry(tab)
+  tab.click("Show me")
+  expect not tab.is_visible("Back to my journey")
+  tab.click("Stop")
+  pull(tab, "g1")
+  expect not tab.is_visible("Back to my journey")
+  tab.click("Show me")
+  wait(1500ms)
+  tab.click("Stop")
+  expect tab.is_visible("Back to my journey")
+
+  // Taking over makes the replay's journey the player's own.
+  pull(tab, "b6")
+  expect not tab.is_visible("Back to my journey")
+  tab.reload()
+  expect pulls(tab) == "2"
+}
+
+test "tabs that play at once keep their own games, and the last move on each map is saved" {
+  tabs = [open_tab("/?map=3"), open_tab("/?map=3"), open_tab("/?map=2")]
+  hurry(tabs[0])
+  pull(tabs[0], "e3")
+  for place, name in ["g1", "g1", "e1"] { tabs[place].click(square(name)) }
+  wait(5s)
+  expect tabs.map(tab => pulls(tab)) == ["2", "1", "1"]
+  for tab in tabs { tab.reload() }
+  expect tabs.map(tab => pulls(tab)) == ["1", "1", "1"]
+}
+
+test "a saved journey goes only as far as the rules allow, and a damaged one nowhere" {
+  (text, count) = each(
+    (saved_on_first_map(`{"row":1,"column":2},{"row":0,"column":0},{"row":4,"column":4}`), "1"),
+    (saved_on_first_map(`{"row":9,"column":2}`), "0"),
+    (Text("not JSON"), "0"),
+  )
+  tab = open_blank_tab()
+  tab.store(:local, storage_key, text)
+  tab.visit("/")
+  expect pulls(tab) == count and tab.count(css(".arrival")) == 0
+}
+
+test "a journey outlasts a look at another map even if it can't be written" {
+  tab = open_tab("/")
+  hurry(tab)
+  tab.set_storage_full(true)
+  pull(tab, "c2")
+  tab.click("Map 2, Round the Bend")
+  tab.back()
+  expect pulls(tab) == "1"
+}
+
+fn saved_on_first_map(cells: Str) -> Text { `{"journeys":[[{"chapter":1},[` + cells + "]]]}" }
