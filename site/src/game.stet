@@ -12,6 +12,15 @@ pub type Game {
   claim is_permutation(@railway.land.tiles, @puzzle.start.land.tiles)
   // Its rows slide the way that they always did.
   claim @railway.land.drifts == @puzzle.start.land.drifts
+  // Its pulls are all that need be saved: making them again from the start gives this very game.
+  claim reached(@puzzle.start, @journey) is some(railway) and identical(railway, @railway)
+
+// Where these pulls lead, or none if one of them is refused.
+spec fn reached(start: Railway, pulls: [Cell]) -> Railway? {
+  gap = pulls.last() else return start
+  before = try reached(start, pulls[..pulls.size - 1])
+  (try before.after(gap)).0
+}
 
 pub fn Game.new(take puzzle: Puzzle) -> Game {
   claim result.puzzle == puzzle and result.railway == puzzle.start and result.journey.size == 0
@@ -39,6 +48,16 @@ pub fn Game.is_stuck(self) -> Bool {
     == (@railway.waiting.size > 0 and every cell: Cell { @railway.refusal(cell) is not none })
 
   not @railway.is_complete() and all_cells.all(cell => @railway.refusal(cell) is not none)
+}
+
+// Only this module can make one of these, so a score that's taken from one is of a real win.
+pub check Win { pub pulls: Int }
+
+pub fn Game.win(self) -> Win? {
+  claim (result is not none) == (@railway.waiting.size == 0)
+  claim if result is some(win) { win.pulls == @journey.size }
+
+  if @railway.is_complete() { Win { pulls: @pulls() } } else { none }
 }
 
 // A finished journey gets three stars at par, two for one or two pulls more, and otherwise one.

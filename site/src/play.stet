@@ -115,9 +115,7 @@ fn make_move(gap: Cell, is_replayed: Bool = false) {
 fn save() {
   if @is_demonstration { return }
   unfinished.keep(@outing.place, @game)
-  if @game.railway.is_complete() and @outing.place is :chapter(number) {
-    progress.record(number, @game.pulls())
-  }
+  if @game.win() is some(win) and @outing.place is :chapter(number) { progress.record(number, win) }
 }
 
 // The search has a limit, since each further pull makes it several times slower.

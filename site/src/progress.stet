@@ -2,7 +2,7 @@
 import json { Json }
 import storage
 import ./atlas
-import ./game { stars_for }
+import ./game { Win, stars_for }
 
 // The keys are the maps' numbers, from 1.
 data Progress { best: Map<Int, Int> = Map() }
@@ -26,6 +26,7 @@ pub fn first_unfinished() -> Int? {
   none
 }
 
-pub fn record(number: Int, pulls: Int) {
+pub fn record(number: Int, win: Win) {
+  pulls = win.pulls
   @saved.change(it => it.best[number] = min(pulls, it.best.get(number) else pulls))
 }
