@@ -66,3 +66,8 @@ test "any seed's journey wins by the plain rules too" (seed: Seed) {
   expect plain_railway.from(puzzle.start).is_won_by(puzzle.journey)
   expect puzzle.start.engine().next(puzzle.start.land) is none
 }
+
+// The page follows a tile by its id, and no claim says that two can't share one.
+test "each tile of an uncharted map has an id of its own" {
+  expect Set.of(survey(each(1..=5)).start.land.tiles.map(tile => tile.id)).size == 42
+}

@@ -51,3 +51,11 @@ test "a hint's pull is previewed, unless the player points at another" {
   tab.hover(square("g1"))
   expect is_drawn_as(tab, ".ghost-track", :track(:across))
 }
+
+test "the preview doesn't follow the player to another map" {
+  tab = open_tab("/?map=1")
+  tab.click("Map 2, Round the Bend")
+  tab.focus(square("c2"))
+  tab.back()
+  expect tab.count(css("#square-9.open")) == 1 and tab.count(css(".preview")) == 0
+}
