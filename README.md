@@ -7,6 +7,13 @@ tried only in Chromium.
     stet run --watch    # serves it at http://127.0.0.1:8080 (needs Node 22.15 or later)
     stet release        # writes the site to site/dist
 
+## A question for the owner
+
+**Should a win that had help earn stars?** The brief doesn't say, and today it does. A player can
+watch Show me, undo its last pull and make that pull again, or can follow Hint all the way. Either
+earns three stars, and replaces their own best for good. The alternative is that a journey with a
+replayed or hinted pull wins the map, but leaves the stars and the best as they were.
+
 ## How to play
 
 Choose a glowing tile. It's laid before the engine, its row slides shut, and the train runs on for
@@ -51,6 +58,8 @@ These hold for every map and every pull:
 | No station is on a map twice. Someone waits at each one to begin with, and nowhere else. They board when the engine comes to their station, and not otherwise. | `Railway.of`, `Railway`, `Railway.pull` |
 | Working out a pull always ends, and never panics. | `Railway.pull` |
 | A game begins at its map's start. A pull in it does just what the rules above say, and counts as one. It's stuck just when someone is waiting and no pull is allowed. | `Game.new`, `Game.pull`, `Game.is_stuck` |
+| Making a game's pulls again from the start gives the very same game. | `Game` |
+| A game gives a score just when everyone is aboard, and that's its count of pulls. The function that saves a best takes only such a score. | `Game.win` |
 | The search behind Hint gives a journey that wins, and no shorter one does. If it gives none, there's none within its limit. | `shortest_journey` |
 | An uncharted map has a par of five or six, which can't be beaten. | `survey` |
 | A count of pulls is worth the stars that are listed above. | `stars_for` |
@@ -65,7 +74,7 @@ The proofs stop here:
   refusal gives.
 - The last row rests on Stet's experimental model of a page, and doesn't cover the style sheets'
   own animations. Nothing else about the page is proved, such as which square a click pulls, which
-  limit Hint gives its search, or which game Undo brings back.
+  limit Hint gives its search, which game Undo brings back, or which map a score is saved under.
 
 ### What's checked as it runs
 
@@ -83,12 +92,14 @@ that no `Puzzle` can be made without one.
 - That a second, plain version of the rules agrees, on generated games and on recorded journeys.
 - That the page shows what the rules did. It's played beside the plain version on all twelve maps,
   and its tiles, cars, padlocks and ticket are compared after each pull, refusal and undo.
+- That an unfinished journey is saved, and comes back after a reload, another map or the replay.
 - The rest of the page: the pictures, the preview, the animation, the reasons for refusals, hints,
-  the replay, the stars that it shows, saving, keys and the fit on a phone. The tests hear which
-  sounds are asked for, but nothing checks that the browser then plays them, or how they sound.
+  the replay, the stars that it shows, saving, keys and the fit on a phone.
+- That the map's marks show in a high-contrast theme, and that the browser plays each sound. Those
+  are in test/in_chromium.py. Nothing checks whether the sounds are pleasant.
 
 To run it all, use `stet prove --thorough` and `stet test --thorough --scripts`. Some tests need
-Chromium.
+Chromium, and that script needs Python 3 too.
 
 ## The code
 
@@ -99,7 +110,7 @@ It's all in site/src.
 | The rules | grid, tile, landscape, train, railway, puzzle, game |
 | The maps | atlas (the twelve), sketch (their notation), surveyor (new ones), solver, outing |
 | What's shown and said, as plain functions | scene, motion, words |
-| The page's state | play, stage, progress, sound |
+| The page's state | play, stage, progress, unfinished, sound |
 | The views | app, commands, and views/ |
 
 The page uses Stet's look, icons, dialog, tooltips, shortcuts and extra/undo. It leaves out
