@@ -7,13 +7,6 @@ tried only in Chromium.
     stet run --watch    # serves it at http://127.0.0.1:8080 (needs Node 22.15 or later)
     stet release        # writes the site to site/dist
 
-## A question for the owner
-
-**Should a win that had help earn stars?** The brief doesn't say, and today it does. A player can
-watch Show me, undo its last pull and make that pull again, or can follow Hint all the way. Either
-earns three stars, and replaces their own best for good. The alternative is that a journey with a
-replayed or hinted pull wins the map, but leaves the stars and the best as they were.
-
 ## How to play
 
 Choose a glowing tile. It's laid before the engine, its row slides shut, and the train runs on for
@@ -23,15 +16,31 @@ as long as the rails join. Drive through every station to collect its passengers
 - **Par** is the fewest pulls that win a map. It earns three stars, one or two pulls more earn two,
   and any other win earns one. The browser keeps your best for each of the twelve.
 - Pointing at a tile shows what would slide. **Hint** marks the next pull of a shortest way to
-  finish, if there's one within par plus one more pulls. **Show me** plays the recorded journey,
-  which earns no stars, unless you take over and make the last pull yourself.
+  finish, if there's one within par plus one more pulls. **Show me** plays the recorded journey.
+  Both are help, which costs the stars (see below).
 - The browser keeps your unfinished journey on each map, until you win or start over. Show me sets
   it aside, and **Back to my journey** returns to it, unless you've started over or made a pull in
   the replay's game. If two tabs play one map, the one that moved last is kept.
 - A double click is one pull.
 - The arrow keys go around the map and Enter pulls. Press `?` for the other keys.
 
-The brief leaves some things open, and here they're decided like this:
+### Help
+
+Stars and bests are for wins without help.
+
+- A journey is **helped** once Hint marks a tile in it. A Hint that finds no way to finish costs
+  nothing. A game that you take over from Show me, by making a pull in it, is helped too.
+- It stays helped through Undo, a reload, a look at another map and Back to my journey, even if it
+  has no pulls. All the while, the ticket says "With help: no stars".
+- Start over, Play it again and Now you try begin a journey that isn't helped. So does opening a map
+  again after winning it, since a journey that's won isn't kept.
+- A helped win lights no stars, and leaves the map's best as it was. The map counts as finished:
+  its stop is filled in, and an address that names no map goes past it.
+- Only watching Show me finishes nothing, and doesn't make the journey that it set aside helped.
+- The page can't know what you remember. If you take a hint or watch Show me, and then make the same
+  pulls in a journey that isn't helped, you earn the stars.
+
+### What the brief leaves open
 
 - Each row always slides the same way, which its arrow shows. Its far end is where the arrow is.
 - A tile is never turned, and can be pulled only if it will join the engine's rails.
@@ -69,7 +78,7 @@ These hold for every map and every pull:
 The proofs stop here:
 
 - Apart from that of `Railway.pull`, they're about calls that return, and they all assume that memory
-  doesn't run out. The search for an uncharted map isn't proved to end.
+  doesn't run out. The search for an uncharted map isn't proved to end, but every seed has been tried.
 - They take as given which sides each shape of rail joins, and don't say which reason a
   refusal gives.
 - The last row rests on Stet's experimental model of a page, and doesn't cover the style sheets'
