@@ -113,3 +113,17 @@ test "the game can be won though its saved scores are damaged, or can't be writt
   pull(tab, "c2 e5")
   expect tab.count(css(".arrival .lit")) == 3 and news(tab) == "Everyone is aboard!"
 }
+
+test "a saved best that's below par counts as none, and the next win replaces it" {
+  tab = open_blank_tab()
+  tab.store(:local, storage_key, "\{\"best\":[[1,2],[2,{each(-5, 2)}]]}")
+  tab.visit("/")
+  expect tab.address() == "/?map=2" and tab.count(css("#best")) == 0
+  expect tab.name_of(css("nav [aria-current='page']")) == "Map 2, Round the Bend"
+  expect tab.count(css("nav .lit")) == 3 and tab.count(css("nav .finished")) == 1
+  hurry(tab)
+  pull(tab, "e1 d6 b1")
+  expect tab.texts(css("#best")) == ["3"]
+  tab.visit("/?map=1")
+  expect tab.texts(css("#best")) == ["2"] and tab.is_visible("Map 2, Round the Bend, 3 of 3 stars")
+}
