@@ -127,3 +127,44 @@ test "a saved best that's below par counts as none, and the next win replaces it
   tab.visit("/?map=1")
   expect tab.texts(css("#best")) == ["2"] and tab.is_visible("Map 2, Round the Bend, 3 of 3 stars")
 }
+
+const pars: List<Int> = [2, 3, 3, 5, 4, 5, 5, 6, 6, 7, 8, 8]
+
+// What's saved for a map: nothing, a count that's this far from its par, or any number at all.
+type SavedBest = nothing | near_par(Nearby) | anything(Int)
+type Nearby = Int where -3 <= it <= 3
+
+test "whatever is saved, the page shows just those bests that a journey could have earned" (
+  saved: [SavedBest; 12],
+) {
+  set_time_limit(120s)
+  counts: List<Int?> = List.filled_by(12, index => match saved[index] {
+    :nothing => none
+    :near_par(offset) => pars[index] + offset
+    :anything(count) => count
+  })
+
+  var entries = List<Text>()
+  for index, count in counts {
+    if count is some(best) { entries.push("[{index + 1},{best}]") }
+  }
+
+  tab = open_blank_tab()
+  tab.store(:local, storage_key, "\{\"best\":[{entries.join(",")}]}")
+  tab.visit("/")
+  opened = tab.address()
+  var left_to_finish = List<Int>()
+  for index, par in pars {
+    stop = "nav a[href='?map={index + 1}']"
+    tab.click(css(stop))
+    if counts[index] is some(best) and best >= par {
+      expect tab.texts(css("#best")) == ["{best}"]
+      expect tab.count(css("{stop}.finished .lit")) == stars_for(best, par)
+    } else {
+      expect tab.count(css("#best, {stop}.finished, {stop} .lit")) == 0
+      left_to_finish.push(index + 1)
+    }
+  }
+
+  expect opened == "/?map={left_to_finish.first() else 1}"
+}
