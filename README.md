@@ -14,7 +14,8 @@ as long as the rails join. Drive through every station to collect its passengers
 
 - There are twelve maps, and **Uncharted** makes a new one, which can be shared by its address.
 - **Par** is the fewest pulls that win a map. It earns three stars, one or two pulls more earn two,
-  and any other win earns one. The browser keeps your best for each of the twelve.
+  and any other win earns one. The browser keeps your best for each of the twelve. A saved best
+  that's below par can't be real, so it counts as none.
 - Pointing at a tile shows what would slide. **Hint** marks the next pull of a shortest way to
   finish, if there's one within par plus one more pulls. **Show me** plays the recorded journey.
   Both are help, which costs the stars (see below).

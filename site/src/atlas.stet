@@ -12,6 +12,11 @@ pub fn Chapter.puzzle(self) -> Puzzle {
   Puzzle.of(start, pulls) else panic("the journey of {@title} isn't complete")
 }
 
+// The maps are numbered from 1.
+pub fn par(number: Int) -> Int { pars[number - 1] }
+
+const pars: List<Int> = chapters.map(chapter => chapter.puzzle().par())
+
 pub const chapters: List<Chapter> = [
   Chapter {
     title: "First Light",

@@ -8,14 +8,32 @@ import ./game { Win, stars_for }
 data Progress { best: Map<Int, Int> = Map() }
 Progress is Json
 
+// What's saved may have been edited by hand. A count below par can't be real, so it isn't a best.
+fn Progress.real_best(self, number: Int, par: Int) -> Int? {
+  claim every pulls: Int {
+    (result == pulls) == (@best.get(number) == pulls and pulls >= par)
+  }
+
+  pulls = try @best.get(number)
+  if pulls >= par { pulls } else { none }
+}
+
+fn Progress.record(edit self, number: Int, par: Int, win: Win) {
+  // A win becomes the map's best, unless a real one is better. Other maps keep theirs.
+  claim @best.get(number) == min(win.pulls, old @real_best(number, par) else win.pulls)
+  claim every other: Int { other == number or @best.get(other) == old @best.get(other) }
+
+  @best[number] = min(win.pulls, @real_best(number, par) else win.pulls)
+}
+
 live saved = storage.slot("borrowed-track.progress", Progress {})
 
-pub fn best(number: Int) -> Int? { @saved.value.best.get(number) }
+pub fn best(number: Int) -> Int? { @saved.value.real_best(number, atlas.par(number)) }
 
 // This is 0 for a map that hasn't been finished.
 pub fn stars(number: Int) -> Int {
   pulls = best(number) else return 0
-  stars_for(pulls, atlas.chapters[number - 1].puzzle().par())
+  stars_for(pulls, atlas.par(number))
 }
 
 pub fn first_unfinished() -> Int? {
@@ -27,6 +45,5 @@ pub fn first_unfinished() -> Int? {
 }
 
 pub fn record(number: Int, win: Win) {
-  pulls = win.pulls
-  @saved.change(it => it.best[number] = min(pulls, it.best.get(number) else pulls))
+  @saved.change(it => it.record(number, atlas.par(number), win))
 }

@@ -130,18 +130,24 @@ test "a saved best that's below par counts as none, and the next win replaces it
 
 const pars: List<Int> = [2, 3, 3, 5, 4, 5, 5, 6, 6, 7, 8, 8]
 
-// What's saved for a map: nothing, a count that's this far from its par, or any number at all.
-type SavedBest = nothing | near_par(Nearby) | anything(Int)
-type Nearby = Int where -3 <= it <= 3
-
-test "whatever is saved, the page shows just those bests that a journey could have earned" (
-  saved: [SavedBest; 12],
-) {
+test "whatever is saved, the page shows just those bests that a journey could have earned" {
   set_time_limit(120s)
-  counts: List<Int?> = List.filled_by(12, index => match saved[index] {
-    :nothing => none
-    :near_par(offset) => pars[index] + offset
-    :anything(count) => count
+
+  // Over the turns, each map has each of these counts saved for it.
+  turn = each(0..8)
+  counts: List<Int?> = List.filled_by(12, index => {
+    par = pars[index]
+    choices: List<Int?> = [
+      none,
+      par,
+      par + 1,
+      par - 1,
+      par + 3,
+      0,
+      Int.max_value(),
+      Int.min_value(),
+    ]
+    choices[(index + turn) % 8]
   })
 
   var entries = List<Text>()
