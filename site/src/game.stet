@@ -1,4 +1,5 @@
 // One attempt at a puzzle.
+import extra/undo { History }
 import ./grid { Cell, all_cells }
 import ./puzzle { Puzzle }
 import ./railway { Move, Railway }
@@ -7,13 +8,16 @@ pub type Game {
   pub readonly puzzle: Puzzle,
   pub readonly railway: Railway,
   pub readonly journey: List<Cell>,  // The pulls that have been made so far.
+  pub readonly is_helped: Bool,      // Whether a hint, or the replay, has had a part in it.
 }
   // However it's played, the map holds exactly the tiles that it began with.
   claim is_permutation(@railway.land.tiles, @puzzle.start.land.tiles)
   // Its rows slide the way that they always did.
   claim @railway.land.drifts == @puzzle.start.land.drifts
-  // Its pulls are all that need be saved: making them again from the start gives this very game.
+  // Making its pulls again from the start gives this very railway, with help or without.
   claim reached(@puzzle.start, @journey) is some(railway) and identical(railway, @railway)
+  // Nothing that's done to a game takes its help away.
+  claim every method { @is_helped or not old @is_helped }
 
 // Where these pulls lead, or none if one of them is refused.
 spec fn reached(start: Railway, pulls: [Cell]) -> Railway? {
@@ -24,15 +28,16 @@ spec fn reached(start: Railway, pulls: [Cell]) -> Railway? {
 
 pub fn Game.new(take puzzle: Puzzle) -> Game {
   claim result.puzzle == puzzle and result.railway == puzzle.start and result.journey.size == 0
+  claim not result.is_helped
 
-  Game { railway: puzzle.start, puzzle, journey: [] }
+  Game { railway: puzzle.start, puzzle, journey: [], is_helped: false }
 }
 
 pub fn Game.pulls(self) -> Int { @journey.size }
 
 pub fn Game.pull(edit self, gap: Cell) -> Move {
   claim if fails { identical(self, old self) } else { @journey == old @journey + [gap] }
-  claim @puzzle == old @puzzle
+  claim @puzzle == old @puzzle and @is_helped == old @is_helped
 
   // It's refused just when `Railway.pull` would be, and otherwise does and returns just the same.
   claim fails == (old @railway.refusal(gap) is not none)
@@ -43,6 +48,24 @@ pub fn Game.pull(edit self, gap: Cell) -> Move {
   move
 }
 
+pub fn Game.accept_help(edit self) {
+  claim identical(self, Game { ..old self, is_helped: true })
+
+  @is_helped = true
+}
+
+// The pull is taken back, but any help that came after it isn't.
+pub fn Game.undo(edit self, edit history: History<Game>) {
+  claim @is_helped == old @is_helped
+
+  is_helped = @is_helped
+  history.undo(edit self)
+  @is_helped = is_helped
+}
+
+// Whether it's just as a new game would be.
+pub fn Game.is_fresh(self) -> Bool { @journey.is_empty() and not @is_helped }
+
 pub fn Game.is_stuck(self) -> Bool {
   claim result
     == (@railway.waiting.size > 0 and every cell: Cell { @railway.refusal(cell) is not none })
@@ -51,13 +74,13 @@ pub fn Game.is_stuck(self) -> Bool {
 }
 
 // Only this module can make one of these, so a score that's taken from one is of a real win.
-pub check Win { pub pulls: Int }
+pub check Win { pub pulls: Int, pub is_helped: Bool }
 
 pub fn Game.win(self) -> Win? {
   claim (result is not none) == (@railway.waiting.size == 0)
-  claim if result is some(win) { win.pulls == @journey.size }
+  claim if result is some(win) { win.pulls == @journey.size and win.is_helped == @is_helped }
 
-  if @railway.is_complete() { Win { pulls: @pulls() } } else { none }
+  if @railway.is_complete() { Win { pulls: @pulls(), is_helped: @is_helped } } else { none }
 }
 
 // A finished journey gets three stars at par, two for one or two pulls more, and otherwise one.

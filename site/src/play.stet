@@ -24,8 +24,8 @@ pub var news: Text = opening_news
 // The tile that a hint, or the replay, is pointing out.
 pub var hint: Cell? = none
 
-// Whether the game is the replay's, which earns no stars and isn't saved. It becomes the player's
-// if they make a pull in it.
+// Whether the game is the replay's, which finishes nothing and isn't saved. If the player makes a
+// pull in it, it becomes their journey, and a helped one.
 pub var is_demonstration = false
 
 pub live shown = stage.frame else at_rest(@game.railway)
@@ -33,6 +33,7 @@ pub live is_moving = stage.frame is not none or replay.running
 pub live is_stuck = not @is_moving and @game.is_stuck()
 pub live has_arrived = not @is_moving and @game.railway.is_complete()
 pub live can_undo = @history.can_undo()
+pub live can_start_over = not @game.is_fresh()
 pub live can_ask_for_hint = not @is_moving and not @game.railway.is_complete()
 pub live can_resume = @is_demonstration and not unfinished.journey(@outing.place).is_empty()
 
@@ -87,6 +88,7 @@ pub action replay() {
   pull.stop()
   reset()
   @is_demonstration = true
+  @game.accept_help()
   @news = "This is the recorded journey."
   for gap in copy @outing.puzzle.journey {
     await sleep(300ms)
@@ -125,6 +127,7 @@ pub fn ask_for_hint() {
   journey = solver.shortest_journey(@game.railway, most_pulls)
   @hint = journey?.first()
   @news = words.advise(journey, most_pulls)
+  if @hint is not none { @game.accept_help() }
 }
 
 pub fn stop_replay() {
@@ -135,7 +138,7 @@ pub fn stop_replay() {
 pub fn undo() {
   if not @can_undo { return }
   interrupt()
-  @history.undo(edit @game)
+  @game.undo(edit @history)
   save()
   @news = "That pull is taken back."
 }

@@ -1,5 +1,5 @@
 import test_tabs { becomes_true, css, open_tab, wait }
-import ./player { drawn_at, hurry, news, pull, pulls, square }
+import ./player { drawn_at, hurry, is_helped_win, news, pull, pulls, square }
 
 with test_tabs
 
@@ -8,13 +8,14 @@ test "following the hints wins each map at par" {
   number = each(1..=12)
   tab = open_tab("/?map={number}")
   hurry(tab)
-  for _ in 0..[2, 3, 3, 5, 4, 5, 5, 6, 6, 7, 8, 8][number - 1] {
+  par = [2, 3, 3, 5, 4, 5, 5, 6, 6, 7, 8, 8][number - 1]
+  for _ in 0..par {
     tab.click("Hint")
     tab.click(css(".hinted"))
     wait(5s)
   }
 
-  expect tab.count(css(".arrival .lit")) == 3 and tab.is_disabled("Hint")
+  expect is_helped_win(tab, par) and tab.count(css(".lit")) == 0 and tab.is_disabled("Hint")
   expect tab.count(css(".stop")) == tab.count(css(".stop.served"))
 }
 
@@ -163,7 +164,8 @@ test "an uncharted map can be shared by its address, and won" {
     wait(8s)
   }
 
-  expect tab.count(css(".arrival .lit")) == 3 and tab.count(css("nav .lit")) == 0
+  expect tab.texts(css("#par")) == [pulls(tab)]
+  expect is_helped_win(tab, pulls(tab).to_int() else 0) and tab.count(css("nav .finished")) == 0
   tab.click("A new map")
   expect tab.address() != friend.address() and pulls(tab) == "0"
 }
@@ -178,6 +180,7 @@ test "an uncharted address opens the map that it always has" {
   hurry(tab)
   pull(tab, "a2 g1 b2 e3 g3 b4")
   expect tab.count(css(".arrival .lit")) == 3 and tab.is_visible("A new map")
+  expect tab.count(css("nav .lit")) == 0
 }
 
 test "stopping the replay in its last move doesn't win the map" {

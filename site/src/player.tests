@@ -20,6 +20,18 @@ pub fn news(tab: BrowserTab) -> Text { tab.texts(css(".news")).join("") }
 
 pub fn pulls(tab: BrowserTab) -> Text { tab.texts(css("#pulls")).join("") }
 
+pub fn best(tab: BrowserTab) -> Text? { tab.texts(css("#best")).first() }
+
+// The label of the stop for the map that's open.
+pub fn stop_label(tab: BrowserTab) -> Text { tab.name_of(css("nav [aria-current='page']")) }
+
+// Whether the card is for a win with help in this many pulls, and lights no stars.
+pub fn is_helped_win(tab: BrowserTab, count: Int) -> Bool {
+  verdict = "{count} pulls, with help. Play it again on your own for stars."
+  tab.texts(css(".arrival h2, .verdict")) == ["All aboard!", verdict]
+    and tab.count(css(".arrival .lit")) == 0
+}
+
 // Where the tile that began at that place in reading order is drawn.
 pub fn drawn_at(tab: BrowserTab, id: Int) -> Text? {
   tab.attribute(css("[data-tile='{id}']"), "transform")

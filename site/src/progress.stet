@@ -19,11 +19,19 @@ fn Progress.real_best(self, number: Int, par: Int) -> Int? {
 }
 
 fn Progress.record(edit self, number: Int, par: Int, win: Win) {
-  // A win becomes the map's best, unless a real one is better. Other maps keep theirs.
-  claim @best.get(number) == min(win.pulls, old @real_best(number, par) else win.pulls)
+  // A win with help changes no best, and so no stars.
+  claim if win.is_helped { identical(@best, old @best) }
+
+  // Any other becomes the map's best, unless a real one is better. Other maps keep theirs.
+  claim if not win.is_helped {
+    @best.get(number) == min(win.pulls, old @real_best(number, par) else win.pulls)
+  }
+
   claim every other: Int { other == number or @best.get(other) == old @best.get(other) }
 
-  @best[number] = min(win.pulls, @real_best(number, par) else win.pulls)
+  if not win.is_helped {
+    @best[number] = min(win.pulls, @real_best(number, par) else win.pulls)
+  }
 }
 
 live saved = storage.slot("borrowed-track.progress", Progress {})

@@ -31,11 +31,12 @@ view Invitation() {
 view Award() {
   pulls = play.game.pulls()
   par = play.game.puzzle.par()
+  is_helped = play.game.is_helped
 
-  <div class="award"><Stars count={stars_for(pulls, par)}/></div>
+  <div class="award"><Stars count={if is_helped { 0 } else { stars_for(pulls, par) }}/></div>
   <div class="words">
     <h2>"All aboard!"</h2>
-    <p class="verdict">{verdict(pulls, par)}</p>
+    <p class="verdict">{verdict(pulls, par, is_helped)}</p>
   </div>
   <div class="choices">
     if play.outing.place is :chapter(number) and number < atlas.chapters.size {
@@ -51,8 +52,10 @@ view Award() {
   </div>
 }
 
-fn verdict(pulls: Int, par: Int) -> Text {
-  if pulls <= par {
+fn verdict(pulls: Int, par: Int, is_helped: Bool) -> Text {
+  if is_helped {
+    "{pulls} pulls, with help. Play it again on your own for stars."
+  } else if pulls <= par {
     "{pulls} pulls, and it can't be done in fewer."
   } else {
     "{pulls} pulls. It can be done in {par}."

@@ -49,7 +49,7 @@ test "the page shows what the plain rules say, through a wandering game and then
   for _ in 0..20 { game.make(any_step(game.plain, edit rng)) }
   game.make(:start_over)
   for gap in puzzle.journey { game.make(:pull(gap)) }
-  expect game.plain.waiting.is_empty()
+  expect game.plain.waiting.is_empty() and game.tab.count(css(".arrival .lit")) == 3
 }
 
 type Interruption = reload | new_tab | other_map | other_tab | replay(Duration) | stopped_replay

@@ -6,7 +6,7 @@ pub view Controls() {
     <button class.urged={play.is_stuck} disabled={not play.can_undo} on.click={play.undo()}>
       <Icon name={icons.undo_2}/>"Undo"
     </button>
-    <button disabled={not play.can_undo} on.click={play.start_over()}>
+    <button disabled={not play.can_start_over} on.click={play.start_over()}>
       <Icon name={icons.rotate_ccw}/>"Start over"
     </button>
     <button disabled={not play.can_ask_for_hint} on.click={play.ask_for_hint()}>
