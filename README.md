@@ -21,7 +21,8 @@ as long as the rails join. Drive through every station to collect its passengers
   Both are help, which costs the stars (see below).
 - The browser keeps your unfinished journey on each map, until you win or start over. Show me sets
   it aside, and **Back to my journey** returns to it, unless you've started over or made a pull in
-  the replay's game. If two tabs play one map, the one that moved last is kept.
+  the replay's game. If two tabs play one map, each has its own journey. The one that last moved
+  or took a hint is kept, with its help if it had any.
 - A double click is one pull.
 - The arrow keys go around the map and Enter pulls. Press `?` for the other keys.
 

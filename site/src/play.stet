@@ -35,7 +35,7 @@ pub live has_arrived = not @is_moving and @game.railway.is_complete()
 pub live can_undo = @history.can_undo()
 pub live can_start_over = not @game.is_fresh()
 pub live can_ask_for_hint = not @is_moving and not @game.railway.is_complete()
-pub live can_resume = @is_demonstration and not unfinished.journey(@outing.place).is_empty()
+pub live can_resume = @is_demonstration and unfinished.has(@outing.place)
 
 // An address that names no map leads to the first one that's still to be finished.
 fn wanted_place() -> Place {
@@ -61,6 +61,7 @@ task follow_address {
 pub fn resume() {
   interrupt()
   reset()
+  if unfinished.is_helped(@outing.place) { @game.accept_help() }
   for gap in unfinished.journey(@outing.place) {
     before = copy @game
     _ = @game.pull(gap) catch _ { break }
@@ -127,7 +128,10 @@ pub fn ask_for_hint() {
   journey = solver.shortest_journey(@game.railway, most_pulls)
   @hint = journey?.first()
   @news = words.advise(journey, most_pulls)
-  if @hint is not none { @game.accept_help() }
+  if @hint is not none {
+    @game.accept_help()
+    save()
+  }
 }
 
 pub fn stop_replay() {

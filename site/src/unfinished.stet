@@ -5,19 +5,37 @@ import ./game { Game }
 import ./grid { Cell }
 import ./outing { Place }
 
-// Only the pulls are kept, so a game can't come back except by the rules.
-data Unfinished { journeys: Map<Place, List<Cell>> = Map() }
+// Only the pulls and the help are kept, so a game can't come back except by the rules.
+data Unfinished { journeys: Map<Place, List<Cell>> = Map(), helped: Set<Place> = Set() }
 Unfinished is Json
+
+// A game that's won, or is as good as new, leaves nothing to go on with.
+fn Unfinished.keep(edit self, place: Place, game: Game) {
+  spec is_under_way = game.railway.waiting.size > 0 and (game.journey.size > 0 or game.is_helped)
+  claim if is_under_way { @journeys.get(place) == game.journey } else { not @journeys.has(place) }
+  claim @helped.has(place) == (is_under_way and game.is_helped)
+  claim every other: Place {
+    if other != place {
+      @journeys.get(other) == old @journeys.get(other)
+        and @helped.has(other) == old @helped.has(other)
+    }
+  }
+
+  if game.is_fresh() or game.railway.is_complete() {
+    _ = @journeys.swap_remove(place)
+    @helped.swap_remove(place)
+  } else {
+    @journeys[place] = game.journey
+    if game.is_helped { @helped.add(place) } else { @helped.swap_remove(place) }
+  }
+}
 
 live saved = storage.slot("borrowed-track.unfinished", Unfinished {})
 
+pub fn has(place: Place) -> Bool { @saved.value.journeys.has(place) }
+
 pub fn journey(place: Place) -> List<Cell> { @saved.value.journeys.get(place) else [] }
 
-// A game that's won, or back at its start, leaves nothing to go on with.
-pub fn keep(place: Place, game: Game) {
-  if game.journey.is_empty() or game.railway.is_complete() {
-    @saved.change(it => _ = it.journeys.swap_remove(place))
-  } else {
-    @saved.change(it => it.journeys[place] = game.journey)
-  }
-}
+pub fn is_helped(place: Place) -> Bool { @saved.value.helped.has(place) }
+
+pub fn keep(place: Place, game: Game) { @saved.change(it => it.keep(place, game)) }

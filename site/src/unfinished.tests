@@ -1,5 +1,5 @@
 import test_tabs { css, open_blank_tab, open_tab, wait }
-import ./player { hurry, news, pull, pulls, square }
+import ./player { best, hurry, is_helped_win, news, pull, pulls, square }
 
 with test_tabs
 
@@ -9,7 +9,8 @@ test "a pull is kept though the train is still moving, and the journey can go on
   tab = open_tab("/")
   hurry(tab)
   tab.click(square("c2"))
-  expect tab.stored(:local, storage_key) == saved_on_first_map(`{"row":1,"column":2}`)
+  expect tab.stored(:local, storage_key)
+    == `{"journeys":[[{"chapter":1},[{"row":1,"column":2}]]],"helped":[]}`
   tab.visit("/")
   expect pulls(tab) == "1" and news(tab) == "The train is where you left it."
   pull(tab, "e5")
@@ -22,7 +23,7 @@ test "nothing is kept of a journey that's won, undone or started over" {
   pull(tab, "c2")
   tab.click(each(square("e5"), "Undo", "Start over"))
   tab.reload()
-  expect pulls(tab) == "0" and tab.stored(:local, storage_key) == `{"journeys":[]}`
+  expect pulls(tab) == "0" and tab.stored(:local, storage_key) == `{"journeys":[],"helped":[]}`
 }
 
 test "a journey that was left at a dead end says so again" {
@@ -85,6 +86,84 @@ test "a journey outlasts a look at another map even if it can't be written" {
   tab.click("Map 2, Round the Bend")
   tab.back()
   expect pulls(tab) == "1"
+}
+
+test "a journey stays helped at its start, through a reload and a look at another map" {
+  tab = open_tab("/?map=2")
+  hurry(tab)
+  pull(tab, "e1")
+  tab.click("Hint")
+  expect tab.attribute(css(".hinted"), "id") == tab.attribute(square("d6"), "id")
+  tab.click("Undo")
+  tab.reload()
+  tab.set_frame_rate(4)
+  tab.click("Map 1, First Light")
+  expect tab.is_disabled("Start over")
+  tab.back()
+  expect pulls(tab) == "0" and tab.is_enabled("Start over")
+  pull(tab, "e1 d6 b1")
+  expect is_helped_win(tab, 3) and best(tab) is none
+}
+
+test "the journey that Show me set aside comes back as helped as it was, and no more" {
+  has_hint = each(false, true)
+  tab = open_tab("/?map=3")
+  hurry(tab)
+  pull(tab, "e3")
+  if has_hint { tab.click("Hint") }
+  tab.click("Show me")
+  wait(20s)
+  tab.click("Back to my journey")
+  expect pulls(tab) == "1" and tab.count(css("nav .finished")) == 0
+  pull(tab, "b6 e6")
+  expect is_helped_win(tab, 3) == has_hint
+  expect tab.count(css(".arrival .lit")) == if has_hint { 0 } else { 3 }
+}
+
+test "there's a way back to a helped journey that has no pulls, even if it can't be written" {
+  tab = open_tab("/")
+  hurry(tab)
+  tab.set_storage_full(each(false, true))
+  tab.click("Hint")
+  tab.click("Show me")
+  tab.click("Back to my journey")
+  pull(tab, "c2 e5")
+  expect is_helped_win(tab, 2)
+}
+
+test "a hint in the replay's game leaves the player's own journey alone" {
+  tab = open_tab("/")
+  hurry(tab)
+  pull(tab, "e5")
+  tab.click("Show me")
+  tab.click("Stop")
+  tab.click("Hint")
+  tab.click("Back to my journey")
+  pull(tab, "c2")
+  expect tab.count(css(".arrival .lit")) == 3
+}
+
+test "two tabs on one map each keep their own help, and the last to act is saved with its own" {
+  tabs = [open_tab("/"), open_tab("/")]
+  hurry(tabs[0])
+  tabs[0].click("Hint")
+  last = each(0, 1)
+  pull(tabs[1 - last], "c2")
+  pull(tabs[last], "c2")
+  later = open_tab("/")
+  for tab in [tabs[0], tabs[1], later] { tab.click(square("e5")) }
+  wait(5s)
+  expect is_helped_win(tabs[0], 2) and tabs[1].count(css(".arrival .lit")) == 3
+  expect is_helped_win(later, 2) == (last == 0) and later.count(css(".arrival")) == 1
+}
+
+test "a journey that was saved before help was kept isn't helped" {
+  tab = open_blank_tab()
+  tab.store(:local, storage_key, saved_on_first_map(`{"row":1,"column":2}`))
+  tab.visit("/")
+  hurry(tab)
+  pull(tab, "e5")
+  expect tab.count(css(".arrival .lit")) == 3 and best(tab) == "2"
 }
 
 fn saved_on_first_map(cells: Str) -> Text { `{"journeys":[[{"chapter":1},[` + cells + "]]]}" }
