@@ -1,5 +1,5 @@
 import test_tabs { css, open_blank_tab, open_tab, wait }
-import ./player { hurry, news, pull, pulls, square }
+import ./player { hurry, news, pull, pulls, square, stop_label }
 
 with test_tabs
 
@@ -173,4 +173,42 @@ test "whatever is saved, the page shows just those bests that a journey could ha
   }
 
   expect opened == "/?map={left_to_finish.first() else 1}"
+}
+
+test "a win with help finishes the map without a best, and a later win can still earn one" {
+  tab = open_tab("/")
+  hurry(tab)
+  tab.click("Hint")
+  expect tab.attribute(css(".hinted"), "id") == tab.attribute(square("c2"), "id")
+  pull(tab, "c2 e5")
+  expect tab.count(css("#best, .lit")) == 0 and tab.count(css("nav .finished")) == 1
+  expect stop_label(tab) == "Map 1, First Light, finished with help"
+  expect open_tab("/").address() == "/?map=2"
+  tab.reload()
+  expect stop_label(tab) == "Map 1, First Light, finished with help"
+  tab.visit("/")
+  expect tab.address() == "/?map=2" and stop_label(tab) == "Map 2, Round the Bend"
+  tab.visit("/?map=1")
+  pull(tab, "c2 e5")
+  expect stop_label(tab) == "Map 1, First Light, 3 of 3 stars" and tab.texts(css("#best")) == ["2"]
+}
+
+test "a win with help doesn't replace a best that's below par, or make it count" {
+  tab = open_blank_tab()
+  tab.store(:local, storage_key, `{"best":[[1,-5]]}`)
+  tab.visit("/")
+  hurry(tab)
+  tab.click("Hint")
+  pull(tab, "c2 e5")
+  expect tab.count(css("#best, .lit")) == 0
+  expect stop_label(tab) == "Map 1, First Light, finished with help"
+}
+
+test "only watching the replay finishes nothing" {
+  tab = open_tab("/")
+  hurry(tab)
+  tab.click("Show me")
+  wait(20s)
+  expect tab.is_visible("Now you try") and stop_label(tab) == "Map 1, First Light"
+  expect tab.count(css("nav .finished")) == 0 and open_tab("/").address() == "/?map=1"
 }

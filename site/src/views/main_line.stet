@@ -16,15 +16,20 @@ pub view MainLine() {
 view MapLink(number: Int, title: Str) {
   place = Place.chapter(number)
   stars = progress.stars(number)
+  is_finished = progress.is_finished(number)
 
   <a
     href={place.address()}
-    class.finished={stars > 0}
+    class.finished={is_finished}
     aria-current={if play.outing.place == place { "page" }}
-    aria-label="Map {number}, {title}{if stars > 0 { ", {stars} of 3 stars" } else { "" }}"
+    aria-label="Map {number}, {title}{standing(stars, is_finished)}"
     data-tip={title}
   >
     <span class="dot">"{number}"</span>
     <Stars count={stars}/>
   </a>
+}
+
+fn standing(stars: Int, is_finished: Bool) -> Text {
+  if stars > 0 { ", {stars} of 3 stars" } else if is_finished { ", finished with help" } else { "" }
 }
