@@ -1,5 +1,5 @@
 import test_tabs { css, open_tab, wait }
-import ./player { best, hurry, is_helped_win, news, pull, stop_label }
+import ./player { best, hurry, is_helped_win, news, pull, says_helped, stop_label }
 
 with test_tabs
 
@@ -63,4 +63,26 @@ test "Undo doesn't take back a hint, from before a win or after one" {
   tab.click("Undo")
   pull(tab, "b1")
   expect is_helped_win(tab, 3) and best(tab) is none
+}
+
+test "the ticket says when the player's own journey is helped, on an uncharted map too" {
+  tab = open_tab(each("/", "/?uncharted=1"))
+  hurry(tab)
+  tab.click("Show me")
+  expect not says_helped(tab)
+  tab.click("Start over")
+  tab.click("Hint")
+  expect says_helped(tab)
+  tab.reload()
+  expect says_helped(tab)
+  tab.click("Show me")
+  expect says_helped(tab)
+  tab.click("Start over")
+  expect not says_helped(tab)
+}
+
+test "How to play says what help costs" {
+  tab = open_tab("/")
+  tab.click("How to play")
+  expect tab.has_text(css("dialog"), "a win finishes the map but earns no stars and no best")
 }

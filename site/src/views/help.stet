@@ -28,6 +28,11 @@ pub view Help(on.close) {
         "Drive through every station. Par is the fewest pulls that will do it, and earns three stars."
       </Rule>
     </ol>
+    <p>
+      <strong>"Help costs the stars."</strong>
+      " If Hint marks a tile, or you take over from Show me, a win finishes the map but earns no "
+      "stars and no best. Undo doesn't take help back. Start over to try on your own."
+    </p>
     <details>
       <summary>"Keyboard shortcuts"</summary>
       <shortcuts.Sheet commands={commands}/>

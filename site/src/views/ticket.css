@@ -56,11 +56,26 @@ h2 { font: 700 1.7rem/1.15 var(--font-heading) }
 .tally div { flex: 1; text-align: center }
 dd { margin: 0; font: 700 2rem/1.1 var(--font-heading); font-variant-numeric: lining-nums }
 
+/* It lies across the perforation and takes no room, so the buttons don't move as Hint is pressed. */
+.stamp {
+  z-index: 1;
+  place-self: center;
+  margin-block: -0.65rem;
+  padding-inline: 0.7rem;
+  border-radius: 0.65rem;
+  background: var(--livery);
+  color: var(--paper);
+  font-size: 0.8rem;
+  font-weight: 700;
+  line-height: 1.3rem;
+}
+
 /* On a phone, the count of pulls comes first, so that it can be seen along with the map. */
 @media (max-width: 52rem) {
   header { padding-block: 0.8rem }
   h2 { font-size: 1.4rem }
-  .tally { order: -1; padding-block: 0.5rem; border-top: 0; border-bottom: 2px dashed #d6c7a3 }
+  .stamp { order: -1 }
+  .tally { order: -2; padding-block: 0.5rem; border-top: 0; border-bottom: 2px dashed #d6c7a3 }
   .tally div { display: flex; align-items: center; justify-content: center; gap: 0.5rem; white-space: nowrap }
   dd { font-size: 1.5rem }
 }

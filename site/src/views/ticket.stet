@@ -17,6 +17,7 @@ pub view Ticket() {
         <Stop station={station} is_waiting={play.shown.waiting.has(station)}/>
       }
     </ul>
+    if play.is_helped { <p class="stamp">"With help: no stars"</p> }
     <dl class="tally">
       <div><dt>"Pulls"</dt><dd id="pulls">"{play.game.pulls()}"</dd></div>
       <div><dt>"Par"</dt><dd id="par">"{play.game.puzzle.par()}"</dd></div>
