@@ -1,0 +1,149 @@
+// A plain version of the rules for help and scores, which the page is played beside.
+import random { Rng }
+import test_tabs { BrowserTab, css, open_tab, wait }
+import ./atlas
+import ./grid { Cell, all_cells }
+import ./plain_railway { Plain }
+import ./player { best, hurry, is_helped_win, pulls, says_helped }
+import ./puzzle { Puzzle }
+
+with test_tabs
+
+data Journey { pulls: List<Cell> = [], is_helped: Bool = false }
+
+// `replay` has the pulls of the replay's game, while that's on the table in place of `own`.
+data Visit {
+  tab: BrowserTab,
+  puzzle: Puzzle,
+  own: Journey = Journey {},
+  replay: List<Cell>? = none,
+  best: Int? = none,
+  is_finished: Bool = false,
+}
+
+type Step = pull | hint | undo | start_over | reload | other_map | watch | stop_at_once | go_back
+
+test "through any run of help and interruptions, only a win without help changes the score" {
+  set_time_limit(120s)
+  seed = each(1..=8)
+  number = 1 + seed % 2
+  tab = open_tab("/?map={number}")
+  hurry(tab)
+  var visit = Visit { tab, puzzle: atlas.chapters[number - 1].puzzle() }
+  var rng = random.new(seed)
+  for _ in 0..50 {
+    visit.take_step(
+      if rng.below(5) < 2 { :pull } else { Step.all[rng.below(Step.all.size)] },
+      edit rng,
+    )
+    visit.expect_shown()
+  }
+}
+
+fn Visit.on_table(self) -> List<Cell> { @replay else @own.pulls }
+
+fn Visit.railway(self, journey: [Cell]) -> Plain {
+  var plain = plain_railway.from(@puzzle.start)
+  for gap in journey {
+    plain = plain.after(gap.row, gap.column) else panic("a refused pull")
+  }
+
+  plain
+}
+
+fn Visit.wins(self, journey: [Cell]) -> Bool { @railway(journey).waiting.is_empty() }
+
+// Whatever sets a journey aside is the end of one that's won.
+fn Visit.set_aside(edit self) {
+  if @wins(@own.pulls) { @own = Journey {} }
+  @replay = none
+}
+
+fn Visit.take_step(edit self, step: Step, edit rng: Rng) {
+  match step {
+    :pull => if @any_pull(edit rng) is some(gap) { @pull(gap) }
+    :hint => {
+      @tab.press("h")
+      if @tab.count(css(".hinted")) == 1 and @replay is none { @own.is_helped = true }
+    }
+    :undo => {
+      @tab.press("z")
+      _ = if edit @replay is some(replayed) { replayed.pop() } else { @own.pulls.pop() }
+    }
+    :start_over => {
+      @tab.press("r")
+      @own = Journey {}
+      @replay = none
+    }
+    :reload => {
+      @tab.reload()
+      @tab.set_frame_rate(4)
+      @set_aside()
+    }
+    :other_map => {
+      @tab.click("Map 3, The Wandering Platform")
+      @tab.press("h")
+      @tab.back()
+      @set_aside()
+    }
+    :watch | :stop_at_once => {
+      @tab.click("Show me")
+      if step == :watch { wait(20s) } else { @tab.click("Stop") }
+      @set_aside()
+      @replay = if step == :watch { @puzzle.journey } else { [] }
+    }
+    :go_back => if @can_go_back() {
+      @tab.click("Back to my journey")
+      @replay = none
+    }
+  }
+}
+
+fn Visit.can_go_back(self) -> Bool { @replay is not none and @own != Journey {} }
+
+// This follows the recorded journey more often than not, so that many games are won.
+fn Visit.any_pull(self, edit rng: Rng) -> Cell? {
+  made = @on_table()
+  plain = @railway(made)
+  allowed = all_cells.filter(cell => plain.after(cell.row, cell.column) is not none)
+  if @puzzle.journey.get(made.size) is some(gap) and allowed.has(gap) and rng.below(5) > 0 {
+    return gap
+  }
+
+  rng.choice(allowed)
+}
+
+fn Visit.pull(edit self, gap: Cell) {
+  @tab.click(css("#square-{gap.index()}"))
+  wait(5s)
+  if @replay.take() is some(replayed) { @own = Journey { pulls: replayed, is_helped: true } }
+  @own.pulls.push(gap)
+  if not @wins(@own.pulls) { return }
+  @is_finished = true
+  if not @own.is_helped { @best = min(@own.pulls.size, @best else @own.pulls.size) }
+}
+
+fn Visit.expect_shown(self) {
+  expect pulls(@tab) == "{@on_table().size}"
+  expect says_helped(@tab) == @own.is_helped
+  expect @tab.is_visible("Back to my journey") == @can_go_back()
+  expect @tab.is_enabled("Start over") == (@replay is not none or @own != Journey {})
+  expect best(@tab) == @best.map(count => "{count}")
+  expect @tab.count(css("nav .finished")) == if @is_finished { 1 } else { 0 }
+  expect @tab.count(css("nav .lit")) == (@best.map(count => @stars(count)) else 0)
+  if @replay is none and @wins(@own.pulls) {
+    if @own.is_helped {
+      expect is_helped_win(@tab, @own.pulls.size)
+    } else {
+      expect @tab.count(css(".arrival .lit")) == @stars(@own.pulls.size)
+    }
+  }
+}
+
+fn Visit.stars(self, count: Int) -> Int {
+  match count - @puzzle.par() {
+    0 => 3
+    1 | 2 => 2
+    else => 1
+  }
+}
