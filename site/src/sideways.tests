@@ -1,5 +1,5 @@
 // The page on a phone that's held sideways.
-import test_tabs { BrowserTab, css, open_blank_tab }
+import test_tabs { BrowserTab, css, open_blank_tab, wait }
 import ./atlas
 import ./player { hurry, pull }
 
@@ -45,4 +45,55 @@ test "a game can be played to its end without scrolling" {
   pull(phone.tab, atlas.chapters[number - 1].journey)
   phone.expect_playable()
   phone.expect_on_screen(".arrival .choices > *", 2)
+}
+
+type Situation = opening | refused | dead_end | replay | replay_over | won | won_with_help
+
+// The ticket has a best on it throughout, which makes its tally as wide as it gets.
+fn play_up_to(tab: BrowserTab, situation: Situation) {
+  pull(tab, "e1 d6 b1")
+  if situation == :won { return }
+  tab.click("Play it again")
+  match situation {
+    :opening | :won => {}
+    :refused => pull(tab, "d6")
+    :dead_end | :replay | :replay_over => {
+      tab.click("Hint")
+      pull(tab, "f6 e1 d2 d2")
+      if situation != :dead_end { tab.click("Show me") }
+      if situation == :replay_over { wait(20s) }
+    }
+    :won_with_help => {
+      tab.click("Hint")
+      pull(tab, "e1 d6 b1")
+    }
+  }
+}
+
+test "on any phone, all that's needed to play is on the screen and uncovered, at any moment" {
+  set_time_limit(120s)
+  situation = each(Situation.all)
+  tab = open_sideways("/?map=2", (800, 360)).tab
+  play_up_to(tab, situation)
+  for width in [568, 640, 740, 832, 833, 896, 956] {
+    for height in [320, 360, 393, 440] {
+      tab.resize(width, height)
+      phone = Phone { tab, width, height }
+      phone.expect_playable()
+      expect not tab.overflows_horizontally(css("html"))
+
+      phone.expect_on_screen(".resume", if situation is :replay | :replay_over { 1 } else { 0 })
+      phone.expect_on_screen(
+        ".arrival",
+        if situation is :replay_over | :won | :won_with_help { 1 } else { 0 },
+      )
+
+      // Only the card lies over the map, and nothing lies over anything else.
+      parts = tab.bounding_boxes(css(".masthead, .news, .controls button, .ticket"))
+      for index, part in parts {
+        others = parts[..index] + tab.bounding_boxes(css(".board, .arrival"))
+        expect not others.any(other => other.overlaps(part))
+      }
+    }
+  }
 }
