@@ -24,6 +24,8 @@ as long as the rails join. Drive through every station to collect its passengers
   the replay's game. If two tabs play one map, each has its own journey. The one that last moved
   or took a hint is kept, with its help if it had any.
 - A double click is one pull.
+- On a phone held sideways, the buttons, the news and the count of pulls are beside the map, so play
+  needs no scrolling. That's for windows from 560 to 960 pixels wide, and up to 480 high.
 - The arrow keys go around the map and Enter pulls. Press `?` for the other keys.
 
 ### Help

@@ -70,3 +70,27 @@ html, body, .page { background: var(--baize) }
   .side-panel .controls { order: -1 }
   .news { margin-top: 1rem; font-size: 0.95rem }
 }
+
+/* A phone held sideways. The map fills the height under a one-line masthead, with the buttons, the
+   news and the ticket beside it. The views' own sheets repeat this query. */
+@media (min-width: 35rem) and (max-width: 60rem) and (max-height: 30rem) {
+  .page {
+    --board-width: min((100dvh - 3.75rem) * 812 / 636, max(20.5rem, 100vw - 18.5rem));
+    max-width: none;
+    padding: 0 0.6rem 1rem;
+  }
+  .masthead { flex-wrap: nowrap; gap: 0.5rem; min-height: 3rem; padding: 0 }
+  .masthead h1 { font-size: clamp(1rem, 2.8vw, 1.4rem) }
+  .tools button { padding-inline: 0.5rem }
+
+  .table {
+    position: relative;
+    grid-template: "board controls" auto "board news" auto "board ticket" 1fr / var(--board-width) minmax(0, 1fr);
+    gap: 0.25rem 0.6rem;
+  }
+  .play-area, .side-panel { display: contents }
+  .board { grid-area: board }
+  .controls { grid-area: controls }
+  .ticket { grid-area: ticket }
+  .news { grid-area: news; align-content: center; min-height: 4.2em; margin: 0; font-size: 0.875rem }
+}

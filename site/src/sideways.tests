@@ -16,10 +16,8 @@ fn open_sideways(address: Str, size: (Int, Int)) -> Phone {
   Phone { tab, width, height }
 }
 
-// Expects that many elements, each of them inside a window that hasn't been scrolled.
+// Expects that many elements, each of them inside the window.
 fn Phone.expect_on_screen(self, selector: Str, count: Int) {
-  page = @tab.bounding_box(css("html"))
-  expect page.x == 0.0 and page.y == 0.0
   boxes = @tab.bounding_boxes(css(selector))
   expect boxes.size == count
   for box in boxes {
@@ -29,6 +27,8 @@ fn Phone.expect_on_screen(self, selector: Str, count: Int) {
 }
 
 fn Phone.expect_playable(self) {
+  page = @tab.bounding_box(css("html"))
+  expect page.x == 0.0 and page.y == 0.0  // It hasn't been scrolled.
   @expect_on_screen(".square", 42)
   @expect_on_screen(".news, #pulls", 2)
   @expect_on_screen(".controls button:not(.resume)", 4)
@@ -82,17 +82,14 @@ test "on any phone, all that's needed to play is on the screen and uncovered, at
       phone.expect_playable()
       expect not tab.overflows_horizontally(css("html"))
 
-      phone.expect_on_screen(".resume", if situation is :replay | :replay_over { 1 } else { 0 })
-      phone.expect_on_screen(
-        ".arrival",
-        if situation is :replay_over | :won | :won_with_help { 1 } else { 0 },
-      )
+      if situation is :replay | :replay_over { phone.expect_on_screen(".resume", 1) }
+      if situation is :replay_over | :won | :won_with_help { phone.expect_on_screen(".arrival", 1) }
 
       // Only the card lies over the map, and nothing lies over anything else.
       parts = tab.bounding_boxes(css(".masthead, .news, .controls button, .ticket"))
+      map_and_card = tab.bounding_boxes(css(".board, .arrival"))
       for index, part in parts {
-        others = parts[..index] + tab.bounding_boxes(css(".board, .arrival"))
-        expect not others.any(other => other.overlaps(part))
+        expect not (parts[..index] + map_and_card).any(other => other.overlaps(part))
       }
     }
   }

@@ -35,6 +35,23 @@ p { margin: 0; color: var(--faded-ink); font-size: 0.9rem }
   h2 { font-size: 1.35rem }
 }
 
+/* On a phone held sideways, there's no room under the map, so a smaller card lies over it. */
+@media (min-width: 35rem) and (max-width: 60rem) and (max-height: 30rem) {
+  .arrival {
+    position: absolute;
+    inset: calc(var(--board-width) * 636 / 812 - 0.4rem) auto auto 0.5rem;
+    translate: 0 -100%;
+    gap: 0.5rem 0.75rem;
+    width: calc(var(--board-width) - 1rem);
+    margin: 0;
+    padding: 0.8rem 1rem;
+    outline-offset: -6px;
+  }
+  .high { top: 0.4rem; translate: none }
+  .award { font-size: 1.6rem }
+  h2 { font-size: 1.2rem }
+}
+
 @media (prefers-reduced-motion: no-preference) {
   .arrival { animation: arrive 0.45s cubic-bezier(0.2, 1.4, 0.5, 1) }
 }

@@ -46,3 +46,9 @@ a:hover .dot { border-color: var(--brass) }
   a { font-size: 0.5rem }
   .dot { font-size: 0.75rem }
 }
+
+@media (min-width: 35rem) and (max-width: 60rem) and (max-height: 30rem) {
+  nav { --dot: min(1.6rem, 3.8vw); flex-basis: 0; order: 0; margin: 0 auto }
+  a { gap: 0.15rem; font-size: 0.45rem }
+  .dot { font-size: 0.7rem }
+}

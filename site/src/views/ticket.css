@@ -71,11 +71,22 @@ dd { margin: 0; font: 700 2rem/1.1 var(--font-heading); font-variant-numeric: li
 }
 
 /* On a phone, the count of pulls comes first, so that it can be seen along with the map. */
-@media (max-width: 52rem) {
+@media (max-width: 52rem), (min-width: 35rem) and (max-width: 60rem) and (max-height: 30rem) {
   header { padding-block: 0.8rem }
   h2 { font-size: 1.4rem }
   .stamp { order: -1 }
   .tally { order: -2; padding-block: 0.5rem; border-top: 0; border-bottom: 2px dashed #d6c7a3 }
   .tally div { display: flex; align-items: center; justify-content: center; gap: 0.5rem; white-space: nowrap }
   dd { font-size: 1.5rem }
+}
+
+@media (min-width: 35rem) and (max-width: 60rem) and (max-height: 30rem) {
+  .ticket, .stops { grid-template-columns: minmax(0, 1fr) }
+  header, .stops { padding-inline: 0.9rem }
+  .figure { min-width: 0 }
+  .roundel { flex: none }
+  .count { flex: none; width: 4rem }
+  .tally { padding-inline: 0.4rem }
+  .tally div { flex: auto; gap: 0.3rem }
+  dt { font-size: min(0.72rem, 1.75vw); letter-spacing: 0.04em }
 }
