@@ -18,14 +18,15 @@ as long as the rails join. Drive through every station to collect its passengers
   that's below par can't be real, so it counts as none.
 - Pointing at a tile shows what would slide. **Hint** marks the next pull of a shortest way to
   finish, if there's one within par plus one more pulls. **Show me** plays the recorded journey.
-  Both are help, which costs the stars (see below).
+  Either can cost you the stars, as Help explains below.
 - The browser keeps your unfinished journey on each map, until you win or start over. Show me sets
   it aside, and **Back to my journey** returns to it, unless you've started over or made a pull in
   the replay's game. If two tabs play one map, each has its own journey. The one that last moved
   or took a hint is kept, with its help if it had any.
 - A double click is one pull.
 - On a phone held sideways, the buttons, the news and the count of pulls are beside the map, so play
-  needs no scrolling. That's for windows from 560 to 960 pixels wide, and up to 480 high.
+  needs no scrolling. That layout is for windows from 560 to 960 pixels wide, and up to 480 high.
+  In one that's under about 315 high, the squares shrink below 40 pixels.
 - The arrow keys go around the map and Enter pulls. Press `?` for the other keys.
 
 ### Help
@@ -35,7 +36,8 @@ Stars and bests are for wins without help.
 - A journey is **helped** once Hint marks a tile in it. A Hint that finds no way to finish costs
   nothing. A game that you take over from Show me, by making a pull in it, is helped too.
 - It stays helped through Undo, a reload, a look at another map and Back to my journey, even if it
-  has no pulls. All the while, the ticket says "With help: no stars".
+  has no pulls. All the while, the ticket says "With help: no stars". During Show me, that's still
+  about your own journey, and not the replay's game.
 - Start over, Play it again and Now you try begin a journey that isn't helped. So does opening a map
   again after winning it, since a journey that's won isn't kept.
 - A helped win lights no stars, and leaves the map's best as it was. The map counts as finished:
@@ -71,8 +73,12 @@ These hold for every map and every pull:
 | No station is on a map twice. Someone waits at each one to begin with, and nowhere else. They board when the engine comes to their station, and not otherwise. | `Railway.of`, `Railway`, `Railway.pull` |
 | Working out a pull always ends, and never panics. | `Railway.pull` |
 | A game begins at its map's start. A pull in it does just what the rules above say, and counts as one. It's stuck just when someone is waiting and no pull is allowed. | `Game.new`, `Game.pull`, `Game.is_stuck` |
-| Making a game's pulls again from the start gives the very same game. | `Game` |
-| A game gives a score just when everyone is aboard, and that's its count of pulls. The function that saves a best takes only such a score. | `Game.win` |
+| The same pulls from the start give the very same map and train, with help or without. | `Game` |
+| A new game isn't helped. Taking help marks it, and changes nothing else. No pull or undo changes whether it's helped, and nothing that's done to a game takes its help away. | `Game`, `Game.new`, `Game.accept_help`, `Game.pull`, `Game.undo` |
+| A game gives a score just when everyone is aboard, and that's its count of pulls and whether it was helped. The function that saves a best takes only such a score. | `Game.win` |
+| Recording a helped win changes no best, and notes the map as won with help. Any other win becomes the map's best, unless a real one is better. Other maps keep theirs. | `Progress.record` |
+| A saved count is a real best just when it's no less than the par that it's compared with. | `Progress.real_best` |
+| Keeping an unfinished game keeps its pulls and whether it's helped, and leaves other maps' alone. Nothing is kept of one that's won, or that has neither pulls nor help. | `Unfinished.keep` |
 | The search behind Hint gives a journey that wins, and no shorter one does. If it gives none, there's none within its limit. | `shortest_journey` |
 | An uncharted map has a par of five or six, which can't be beaten. | `survey` |
 | A count of pulls is worth the stars that are listed above. | `stars_for` |
@@ -87,7 +93,9 @@ The proofs stop here:
   refusal gives.
 - The last row rests on Stet's experimental model of a page, and doesn't cover the style sheets'
   own animations. Nothing else about the page is proved, such as which square a click pulls, which
-  limit Hint gives its search, which game Undo brings back, or which map a score is saved under.
+  limit Hint gives its search, which game Undo brings back, or which map and par a score is saved
+  under. That Hint and Show me mark a game as helped, and that only a fresh start swaps a helped
+  journey for one that isn't, are only tested.
 
 ### What's checked as it runs
 
@@ -106,8 +114,13 @@ that no `Puzzle` can be made without one.
 - That the page shows what the rules did. It's played beside the plain version on all twelve maps,
   and its tiles, cars, padlocks and ticket are compared after each pull, refusal and undo.
 - That an unfinished journey is saved, and comes back after a reload, another map or the replay.
+- That help is marked, shown and brought back, and that only a win without it changes the stars or
+  the best. The page is played beside a plain version of those rules, through hints, undos, replays,
+  reloads and other maps.
+- That no map shows a best that's below its par.
+- That play needs no scrolling on a sideways phone, in 31 windows from 568 by 320 to 956 by 440.
 - The rest of the page: the pictures, the preview, the animation, the reasons for refusals, hints,
-  the replay, the stars that it shows, saving, keys and the fit on a phone.
+  the replay, the stars that it shows, saving, keys and the fit on an upright phone.
 - That the map's marks show in a high-contrast theme, and that the browser plays each sound. Those
   are in test/in_chromium.py. Nothing checks whether the sounds are pleasant.
 

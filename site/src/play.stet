@@ -38,7 +38,11 @@ pub live can_ask_for_hint = not @is_moving and not @game.railway.is_complete()
 pub live can_resume = @is_demonstration and unfinished.has(@outing.place)
 
 // This is about the player's own journey, even while the replay has set that aside.
-pub live is_helped = if @is_demonstration { unfinished.is_helped(@outing.place) } else { @game.is_helped }
+pub live is_helped = if @is_demonstration {
+  unfinished.is_helped(@outing.place)
+} else {
+  @game.is_helped
+}
 
 // An address that names no map leads to the first one that's still to be finished.
 fn wanted_place() -> Place {

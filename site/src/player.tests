@@ -25,9 +25,7 @@ pub fn best(tab: BrowserTab) -> Text? { tab.texts(css("#best")).first() }
 // The label of the stop for the map that's open.
 pub fn stop_label(tab: BrowserTab) -> Text { tab.name_of(css("nav [aria-current='page']")) }
 
-pub fn says_helped(tab: BrowserTab) -> Bool {
-  tab.has_text(css(".ticket"), "With help: no stars")
-}
+pub fn says_helped(tab: BrowserTab) -> Bool { tab.has_text(css(".ticket"), "With help: no stars") }
 
 // Whether the card is for a win with help in this many pulls, and lights no stars.
 pub fn is_helped_win(tab: BrowserTab, count: Int) -> Bool {

@@ -1,5 +1,5 @@
 import test_tabs { css, open_blank_tab, open_tab, wait }
-import ./player { hurry, news, pull, pulls, square, stop_label }
+import ./player { hurry, news, pull, pulls, says_helped, square, stop_label }
 
 with test_tabs
 
@@ -180,6 +180,7 @@ test "a win with help finishes the map without a best, and a later win can still
   hurry(tab)
   tab.click("Hint")
   expect tab.attribute(css(".hinted"), "id") == tab.attribute(square("c2"), "id")
+  expect says_helped(tab) and tab.is_enabled("Start over")
   pull(tab, "c2 e5")
   expect tab.count(css("#best, .lit")) == 0 and tab.count(css("nav .finished")) == 1
   expect stop_label(tab) == "Map 1, First Light, finished with help"

@@ -33,7 +33,9 @@ view Award() {
   par = play.game.puzzle.par()
   is_helped = play.game.is_helped
 
-  <div class="award"><Stars count={if is_helped { 0 } else { stars_for(pulls, par) }}/></div>
+  <div class="award">
+    <Stars count={if is_helped { 0 } else { stars_for(pulls, par) }}/>
+  </div>
   <div class="words">
     <h2>"All aboard!"</h2>
     <p class="verdict">{verdict(pulls, par, is_helped)}</p>
