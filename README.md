@@ -46,6 +46,45 @@ Stars and bests are for wins without help.
 - The page can't know what you remember. If you take a hint or watch Show me, and then make the same
   pulls in a journey that isn't helped, you earn the stars.
 
+### The workshop
+
+**Make a map** opens the workshop. The browser keeps its one draft, playable or not.
+
+- Choose a tile from the palette, and then the squares to put it on. Putting down a station that's
+  already there moves it, and leaves meadow. Choose a row's arrow to turn it.
+- The palette has an engine for each way that it can face. It goes on any square, and its one or two
+  coaches follow the rails behind it. A coach that would be off the map isn't drawn, and counts as
+  off the track.
+- A name has up to 30 characters, counted as Unicode code points, and any more are cut off. It's
+  shown just as typed, and a blank one is "My map".
+- **Edit a copy**, on every map, replaces the draft with that map's start and name. Nothing else
+  outside the workshop changes the draft.
+- Undo takes back each change to the draft, including that one, until the page is reloaded. What's
+  typed in one visit to the name's field is one change. Tabs share the draft, and a change from
+  another tab can be undone like any other.
+
+**Play it** checks the draft, and gives the first of these that applies:
+
+1. "Add a station."
+2. "The train must stand on loose track that joins."
+3. "The engine must start where its rails end."
+4. "There's no way to win within 8 pulls."
+
+If the search can't be finished, it says "There are too many ways to try. Take away some track."
+
+A draft that passes opens as a **homemade** map.
+
+- Its address holds the whole map, and is how its maker keeps it. **Copy link** copies that, or
+  shows it for copying if the browser refuses.
+- An address gets the same checks as a draft. One that's damaged or fails a check opens the map that
+  an address with no map would, and says "That link doesn't hold a map that can be played."
+- The usual rules apply, including stars and help. Par is the fewest pulls, and Show me plays such a
+  journey. Hint has the same limit as Play it, and may give up with "There are too many ways to
+  try.", which costs nothing.
+- Each keeps its own unfinished journey and help, and no best. One that differs in anything, even
+  its name, is another map. Nothing done on it or in the workshop changes another map's journey,
+  best or stars.
+
 ### What the brief leaves open
 
 - Each row always slides the same way, which its arrow shows. Its far end is where the arrow is.
