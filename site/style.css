@@ -12,6 +12,7 @@
   --faded-ink: #655a4c;
   --livery: #b3342a;
   --brass: #f3c957;
+  --soil: #5d5233;
 }
 
 /* A station's color is on its roof, its passengers and its line of the ticket. */

@@ -146,6 +146,15 @@ class BuiltSite(unittest.TestCase):
                     self.tab.run(f"document.querySelector('.{mark}').classList.remove('{mark}')")
                     self.assertTrue(self.tab.picture() != marked, "the mark can't be seen")
 
+    def test_none_of_the_old_track_shows_through_the_preview(self):
+        self.tab.set_media({"prefers-reduced-motion": "reduce"})
+        self.tab.visit("/?uncharted=4242")
+        self.tab.press("h")
+        self.tab.wait_for(".ghost-track")
+        previewed = self.tab.picture()
+        self.tab.run("document.querySelector('[data-tile=\"25\"] .track').remove()")  # It's on e4.
+        self.assertTrue(self.tab.picture() == previewed, "the old straight can be seen")
+
     def test_each_sound_of_a_game_reaches_the_speaker(self):
         self.tab.visit("/?map=1")
         self.tab.run(EAR)

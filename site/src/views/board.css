@@ -4,7 +4,7 @@
 svg { display: block; width: 100%; overflow: visible }
 
 .tray { fill: #c99a62; stroke: #a97a46; stroke-width: 3; filter: drop-shadow(0 8px 0 #8a5f35) }
-.soil { fill: #5d5233 }
+.soil { fill: var(--soil) }
 .underside { fill: #8a6540; stroke: #5d5233; stroke-width: 3 }
 .shadow { fill: #14200f66; filter: blur(5px) }
 

@@ -2,7 +2,7 @@
 import ../grid { Cell }
 import ../railway { Railway }
 import ../scene { middle_of }
-import ./tile_art { TileArt }
+import ./tile_art { TileArt, Turf }
 
 pub view Preview(railway: Railway, gap: Cell) {
   site = railway.site() else return
@@ -11,6 +11,14 @@ pub view Preview(railway: Railway, gap: Cell) {
   far_end = middle_of(land.far_end(gap.row))
 
   <svg class="preview" viewBox="0 0 700 600" aria-hidden="true">
+    // Old rails would show through the new ones, and look like a junction.
+    if land.at(site).terrain.rails() is not none {
+      <g class="cleared" transform="translate({middle_of(site).x} {middle_of(site).y})">
+        <rect class="soil" x="-50.5" y="-50.5" width="101" height="101"/>
+        <Turf id={land.at(gap).id}/>
+      </g>
+    }
+
     <g class="ghost-track" transform="translate({middle_of(site).x} {middle_of(site).y})">
       <TileArt tile={land.at(gap)} waiting={railway.waiting}/>
     </g>

@@ -59,3 +59,16 @@ test "the preview doesn't follow the player to another map" {
   tab.back()
   expect tab.count(css("#square-9.open")) == 1 and tab.count(css(".preview")) == 0
 }
+
+test "old track before the engine is covered, so that only the new tile shows there" {
+  tab = open_tab("/?uncharted=4242")
+  expect tab.name_of(css(".site")) == "row 4, column 5: straight from north to south"
+  tab.press("h")
+  expect is_drawn_as(tab, ".cleared + .ghost-track", :track(:south_east))
+  expect tab.attribute(css(".cleared"), "transform") == "translate(450 350)"
+
+  // Ground can't be mistaken for rails, so it still shows through.
+  tab.visit("/?map=1")
+  tab.press("h")
+  expect tab.count(css(".ghost-track")) == 1 and tab.count(css(".cleared")) == 0
+}

@@ -3,7 +3,7 @@ import ../tile { Rails, Station, Tile }
 import ./scenery { Lake, Meadow, Pasture, River, Wheat, Wood }
 
 pub view TileArt(tile: Tile, waiting: List<Station>) {
-  <rect class="turf shade-{tile.id * 5 % 3}" x="-49" y="-49" width="98" height="98" rx="7"/>
+  <Turf id={tile.id}/>
   match tile.terrain {
     :ground(:meadow) => <Meadow variety={tile.id}/>
     :ground(:wood) => <Wood variety={tile.id}/>
@@ -17,6 +17,10 @@ pub view TileArt(tile: Tile, waiting: List<Station>) {
       <Platforms station={station} is_upright={is_upright} is_waiting={waiting.has(station)}/>
     }
   }
+}
+
+pub view Turf(id: Int) {
+  <rect class="turf shade-{id * 5 % 3}" x="-49" y="-49" width="98" height="98" rx="7"/>
 }
 
 // A straight is drawn from west to east, and a curve from north to east, and then they're turned.
