@@ -94,3 +94,14 @@ test "on any phone, all that's needed to play is on the screen and uncovered, at
     }
   }
 }
+
+test "the stamp for help keeps clear of the digits above it, and the label below" {
+  tab = open_sideways("/?map=3", each((667, 375), (568, 320), (390, 800))).tab
+  tab.click("Hint")
+  stamp = tab.bounding_box(css(".stamp"))
+  for digits in tab.bounding_boxes(css(".tally dd")) {
+    expect stamp.y - (digits.y + digits.height) >= 4.0
+  }
+
+  expect tab.bounding_box(css(".ticket .label")).y - (stamp.y + stamp.height) >= 4.0
+}

@@ -72,10 +72,10 @@ dd { margin: 0; font: 700 2rem/1.1 var(--font-heading); font-variant-numeric: li
 
 /* On a phone, the count of pulls comes first, so that it can be seen along with the map. */
 @media (max-width: 52rem), (min-width: 35rem) and (max-width: 60rem) and (max-height: 30rem) {
-  header { padding-block: 0.8rem }
+  header { padding-block: 1rem 0.8rem }
   h2 { font-size: 1.4rem }
   .stamp { order: -1 }
-  .tally { order: -2; padding-block: 0.5rem; border-top: 0; border-bottom: 2px dashed #d6c7a3 }
+  .tally { order: -2; padding-block: 0.5rem 0.9rem; border-top: 0; border-bottom: 2px dashed #d6c7a3 }
   .tally div { display: flex; align-items: center; justify-content: center; gap: 0.5rem; white-space: nowrap }
   dd { font-size: 1.5rem }
 }
