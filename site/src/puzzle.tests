@@ -42,3 +42,18 @@ test "a journey isn't recorded if it leaves out a second platform of the same na
   start = sketch.read(text, Siding { tail: Cell(2, 0), entry: :west })
   expect not (start is some(railway) and Puzzle.of(railway, [Cell(0, 1)]) is not none)
 }
+
+test "a search gives up just when its next pull would take it over its steps" {
+  // Four straights and a curve can be laid first, and each takes the train one tile on.
+  expect solver.search(halt(), 1, 55) is none
+  expect solver.search(halt(), 1, 54) fails solver.TooManyWays {}
+}
+
+test "a search with a limit either gives up, or answers as one without does" (most_steps: u16) {
+  journey = solver.search(halt(), 5, Int(most_steps)) catch _ {
+    expect most_steps < 2000
+    return
+  }
+
+  expect journey == solver.shortest_journey(halt(), 5)
+}

@@ -1,7 +1,7 @@
 // Finds journeys by trying every pull. Hints and pars rest on its claims.
 import ./grid { Cell, all_cells }
 import ./puzzle { wins }
-import ./railway { Railway }
+import ./railway { Move, Railway }
 
 pub fn open_pulls(railway: Railway) -> List<Cell> {
   claim every cell: Cell { result.has(cell) == (railway.refusal(cell) is none) }
@@ -16,6 +16,22 @@ pub spec fn takes_at_least(railway: Railway, least: Int) -> Bool {
   }
 }
 
+// A search's work is counted in steps, and not in time, so that every device gives up alike. Trying
+// a pull takes this many, and one more for each tile that the train runs.
+const steps_per_pull = 10
+
+// What's left for a search to spend, or none if there's no limit.
+type Allowance { steps: Int? }
+
+pub data TooManyWays {}
+
+fn Allowance.spend(edit self, move: Move) {
+  left = @steps else return
+  cost = steps_per_pull + move.route.size
+  if cost > left { fail TooManyWays {} }
+  @steps = left - cost
+}
+
 // The fewest pulls that collect everyone, or none if that would take more than `most_pulls`.
 pub fn shortest_journey(railway: Railway, most_pulls: Int) -> List<Cell>? {
   claim if result is some(journey) {
@@ -24,16 +40,28 @@ pub fn shortest_journey(railway: Railway, most_pulls: Int) -> List<Cell>? {
 
   claim if result is none { takes_at_least(railway, most_pulls + 1) }
 
+  search(railway, most_pulls, none) catch _ { panic("a search with no limit doesn't give up") }
+}
+
+// The same, but it fails if finding out would take more than `most_steps`.
+pub fn search(railway: Railway, most_pulls: Int, most_steps: Int?) -> List<Cell>? {
+  claim if succeeds and result is some(journey) {
+    wins(railway, journey) and journey.size <= most_pulls and takes_at_least(railway, journey.size)
+  }
+
+  claim if succeeds and result is none { takes_at_least(railway, most_pulls + 1) }
+
+  var allowance = Allowance { steps: most_steps }
   for limit in 0..=most_pulls {
-    if journey_within(railway, limit) is some(journey) { return journey }
+    if journey_within(railway, limit, edit allowance) is some(journey) { return journey }
   }
 
   none
 }
 
-fn journey_within(railway: Railway, limit: Size) -> List<Cell>? {
-  claim if result is some(journey) { wins(railway, journey) and journey.size <= limit }
-  claim if result is none { takes_at_least(railway, limit + 1) }
+fn journey_within(railway: Railway, limit: Size, edit allowance: Allowance) -> List<Cell>? {
+  claim if succeeds and result is some(journey) { wins(railway, journey) and journey.size <= limit }
+  claim if succeeds and result is none { takes_at_least(railway, limit + 1) }
 
   if railway.is_complete() { return [] }
   if limit == 0 { return none }
@@ -42,8 +70,9 @@ fn journey_within(railway: Railway, limit: Size) -> List<Cell>? {
     invariant every other in open[..tried] { leaves_at_least(railway, other, limit) }
 
     var after = copy railway
-    _ = after.pull(gap) catch _ { panic("an open pull isn't refused") }
-    if journey_within(after, limit - 1) is some(rest) { return [gap] + rest }
+    move = after.pull(gap) catch _ { panic("an open pull isn't refused") }
+    allowance.spend(move)
+    if journey_within(after, limit - 1, edit allowance) is some(rest) { return [gap] + rest }
   }
 
   proof one_more_than_any_pull_leaves(railway, limit)
