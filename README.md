@@ -71,6 +71,9 @@ Stars and bests are for wins without help.
 4. "There's no way to win within 8 pulls."
 
 If the search can't be finished, it says "There are too many ways to try. Take away some track."
+Its limit is on work and not time, so every device agrees. It may take **3,000,000 steps**, where
+each pull that it tries is 10 steps, and one more for each tile that the train runs. The hardest of
+the twelve maps takes about 60,000.
 
 A draft that passes opens as a **homemade** map.
 

@@ -1,4 +1,5 @@
 // A map as its maker has drawn it, which may or may not be playable.
+import json { Json }
 import ./grid { Cell, Row, Side, cell_count, row_count }
 import ./landscape { Drift, Landscape }
 import ./railway { Railway }
@@ -21,6 +22,8 @@ pub type Design {
   pub name: Name,
 }
   claim fits(@terrain, @drifts)
+
+pub Design is Json
 
 // Whether these fill a map, with no station on it twice.
 pub fn fits(terrain: [Terrain], drifts: [Drift]) -> Bool {

@@ -10,7 +10,7 @@ pub const most_pulls = 8
 
 // The limit on each search of a homemade map, in the solver's steps. Lowering it would break links
 // that have been sent already.
-pub const most_steps = 1_000_000
+pub const most_steps = 3_000_000
 
 pub type Flaw = no_station | off_the_track | rails_go_on | no_way | too_many_ways
 

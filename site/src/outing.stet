@@ -1,7 +1,11 @@
 // Which map is being played, and how the address names it.
 import json { Json }
 import ./atlas
+import ./design { Design }
+import ./inspector { Flaw, inspect, is_start_of }
+import ./link
 import ./puzzle { Puzzle }
+import ./solver
 import ./surveyor
 
 pub const last_seed = 99_999
@@ -9,30 +13,45 @@ pub const last_seed = 99_999
 pub type Seed = Int where 1 <= it <= last_seed
 
 // A map of the main line has a number from 1, and an uncharted one is made from its seed.
-pub type Place = chapter(Int) | uncharted(Seed)
+pub type Place = chapter(Int) | uncharted(Seed) | homemade(Design)
 pub Place is Json
 
 pub fn Place.address(self) -> Href {
   match self {
     :chapter(number) => "?map={number}"
     :uncharted(seed) => "?uncharted={seed}"
+    :homemade(design) => "?homemade={link.write(design)}"
   }
 }
 
 // The arguments are those parts of the address's query, which anyone may have typed.
-pub fn place_in(map: Str?, uncharted: Str?) -> Place? {
+pub fn place_in(map: Str?, uncharted: Str?, homemade: Str? = none) -> Place? {
   // No address leads to a map that isn't there.
   claim if result is some(:chapter(number)) { 1 <= number <= atlas.chapters.size }
 
+  if homemade is some(text) { return :homemade((try link.read(text)).named()) }
   if uncharted is some(text) { return :uncharted(try Seed.of(try text.to_int())) }
   number = try (try map).to_int()
   if 1 <= number <= atlas.chapters.size { :chapter(number) } else { none }
 }
 
 // A puzzle, with the words on its ticket.
-pub data Outing { place: Place, label: Text, title: Text, advice: Text, puzzle: Puzzle }
+pub type Outing {
+  pub readonly place: Place,
+  pub readonly label: Text,
+  pub readonly title: Text,
+  pub readonly advice: Text,
+  pub readonly puzzle: Puzzle,
+}
+  // However it was come by, a homemade map is played as it was drawn, and its par can't be beaten.
+  claim if @place is :homemade(design) {
+    is_start_of(@puzzle.start, design) and solver.takes_at_least(@puzzle.start, @puzzle.par())
+  }
 
-pub fn Outing.new(place: Place) -> Outing {
+// Only a homemade map can have a flaw.
+pub fn Outing.new(place: Place) -> Outing fails Flaw {
+  claim if succeeds { result.place == place } else { place is :homemade(_) }
+
   match place {
     :chapter(number) => {
       chapter = atlas.chapters[number - 1]
@@ -51,6 +70,13 @@ pub fn Outing.new(place: Place) -> Outing {
       title: surveyor.name_for(seed),
       advice: "This country is freshly surveyed. Send the page's address to a friend, and they'll get the same map.",
       puzzle: surveyor.survey(seed),
+    }
+    :homemade(design) => Outing {
+      place,
+      label: "Homemade",
+      title: design.name,
+      advice: "The page's address holds this whole map. Keep it, or send it to a friend.",
+      puzzle: inspect(design),
     }
   }
 }

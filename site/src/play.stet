@@ -3,6 +3,7 @@ import router
 import extra/undo { History }
 import ./game { Game }
 import ./grid { Cell }
+import ./inspector
 import ./motion { Motion }
 import ./outing { Outing, Place, last_seed, place_in }
 import ./progress
@@ -14,7 +15,8 @@ import ./words
 
 const opening_news = "Choose a glowing tile to lay it before the engine."
 
-pub var outing = Outing(wanted_place())
+// `follow_address` swaps this for the map that the address names, before anything is painted.
+pub var outing = usual_outing()
 pub var game = Game(@outing.puzzle)
 var history = History<Game>.new()
 
@@ -45,9 +47,15 @@ pub live is_helped = if @is_demonstration {
 }
 
 // An address that names no map leads to the first one that's still to be finished.
-fn wanted_place() -> Place {
-  named = place_in(router.query("map"), router.query("uncharted"))
-  named else :chapter(progress.first_unfinished() else 1)
+fn usual_outing() -> Outing {
+  Outing(:chapter(progress.first_unfinished() else 1)) catch _ { panic("a chapter has no flaw") }
+}
+
+// Returns none unless the address names a map that can be played.
+fn named_outing() -> Outing? {
+  place = try place_in(router.query("map"), router.query("uncharted"), router.query("homemade"))
+  if place == @outing.place { return @outing }  // This saves a second search.
+  Outing(place) catch _ { none }
 }
 
 task resume_on_loading { resume() }
@@ -55,12 +63,16 @@ task resume_on_loading { resume() }
 task follow_address {
   restart on router.url
 
-  place = wanted_place()
-  router.replace(place.address())
-  if place != @outing.place {
-    @outing = Outing(place)
+  named = named_outing()
+  is_bad_link = named is none and router.query("homemade") is not none
+  wanted = named else usual_outing()
+  router.replace(wanted.place.address())
+  if wanted.place != @outing.place {
+    @outing = wanted
     resume()
   }
+
+  if is_bad_link { @news = "That link doesn't hold a map that can be played." }
 }
 
 // Brings back the player's unfinished journey on this map. If the map has changed since that was
@@ -132,7 +144,13 @@ fn save() {
 pub fn ask_for_hint() {
   if not @can_ask_for_hint { return }
   most_pulls = @outing.puzzle.par() + 1
-  journey = solver.shortest_journey(@game.railway, most_pulls)
+  most_steps = if @outing.place is :homemade(_) { some(inspector.most_steps) } else { none }
+  journey = solver.search(@game.railway, most_pulls, most_steps) catch _ {
+    @hint = none
+    @news = "There are too many ways to try."
+    return
+  }
+
   @hint = journey?.first()
   @news = words.advise(journey, most_pulls)
   if @hint is not none {

@@ -32,10 +32,24 @@ fn Unfinished.keep(edit self, place: Place, game: Game) {
 
 live saved = storage.slot("borrowed-track.unfinished", Unfinished {})
 
-pub fn has(place: Place) -> Bool { @saved.value.journeys.has(place) }
+// These are kept apart, since a tab from before the workshop couldn't read them, and would then
+// lose the journeys on every other map.
+live homemade = storage.slot("borrowed-track.unfinished-homemade", Unfinished {})
 
-pub fn journey(place: Place) -> List<Cell> { @saved.value.journeys.get(place) else [] }
+fn holding(place: Place) -> Unfinished {
+  if place is :homemade(_) { @homemade.value } else { @saved.value }
+}
 
-pub fn is_helped(place: Place) -> Bool { @saved.value.helped.has(place) }
+pub fn has(place: Place) -> Bool { holding(place).journeys.has(place) }
 
-pub fn keep(place: Place, game: Game) { @saved.change(it => it.keep(place, game)) }
+pub fn journey(place: Place) -> List<Cell> { holding(place).journeys.get(place) else [] }
+
+pub fn is_helped(place: Place) -> Bool { holding(place).helped.has(place) }
+
+pub fn keep(place: Place, game: Game) {
+  if place is :homemade(_) {
+    @homemade.change(it => it.keep(place, game))
+  } else {
+    @saved.change(it => it.keep(place, game))
+  }
+}

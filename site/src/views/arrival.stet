@@ -21,7 +21,7 @@ pub view Arrival() {
 view Invitation() {
   <div class="words">
     <h2>"That's how it's done"</h2>
-    <p class="verdict">"The recorded journey takes {play.game.pulls()} pulls."</p>
+    <p class="verdict">"The recorded journey takes {play.game.pulls().with_noun("pull", "pulls")}."</p>
   </div>
   <div class="choices">
     <button class="primary" autofocus on.click={play.start_over()}>"Now you try"</button>
@@ -55,11 +55,12 @@ view Award() {
 }
 
 fn verdict(pulls: Int, par: Int, is_helped: Bool) -> Text {
+  count = pulls.with_noun("pull", "pulls")
   if is_helped {
-    "{pulls} pulls, with help. Play it again on your own for stars."
+    "{count}, with help. Play it again on your own for stars."
   } else if pulls <= par {
-    "{pulls} pulls, and it can't be done in fewer."
+    "{count}, and it can't be done in fewer."
   } else {
-    "{pulls} pulls. It can be done in {par}."
+    "{count}. It can be done in {par}."
   }
 }

@@ -8,7 +8,8 @@
 
 header { display: grid; gap: 0.35rem; padding: 1.2rem 1.35rem 1.1rem }
 p, h2 { margin: 0 }
-h2 { font: 700 1.7rem/1.15 var(--font-heading) }
+/* A maker's name keeps its spaces, and may be one long word. */
+h2 { font: 700 1.7rem/1.15 var(--font-heading); white-space: break-spaces; overflow-wrap: anywhere }
 .advice { color: var(--faded-ink); font-size: 0.95rem; line-height: 1.45 }
 
 .label, dt {

@@ -1,0 +1,119 @@
+// Homemade maps, as they're opened by their addresses and played.
+import test_tabs { BrowserTab, css, open_tab, wait }
+import ./design { Design, alder, copy_of_map, drawn_on, little_map, straight, with_train }
+import ./inspector { crowded_map }
+import ./link { little_link }
+import ./player { best, hurry, is_helped_win, news, pull, pulls, says_helped, square }
+
+with test_tabs
+
+const bad_link = "That link doesn't hold a map that can be played."
+
+pub fn address_of(design: Design) -> Text { "/?homemade={link.write(design)}" }
+
+// The ticket's label, its title and its par.
+pub fn heading(tab: BrowserTab) -> List<Text> { tab.texts(css(".ticket .label, .ticket h2, #par")) }
+
+test "a homemade map earns stars on its card, but keeps no best and finishes none of the twelve" {
+  tab = open_tab("/?homemade={little_link}")
+  hurry(tab)
+  expect heading(tab) == ["Homemade", "My map", "2"]
+  pull(tab, "c1 e5")
+  expect tab.count(css(".arrival .lit")) == 3 and best(tab) is none
+  expect tab.count(css("nav .finished, nav [aria-current]")) == 0
+  expect tab.stored(:local, "borrowed-track.progress") is none
+  expect tab.stored(:local, "borrowed-track.unfinished") is none
+}
+
+test "a map that takes one pull says so, however it's won" {
+  tab = open_tab(address_of(drawn_on(little_map(), "d3", alder)))
+  hurry(tab)
+  pull(tab, "c1")
+  expect tab.texts(css(".verdict")) == ["1 pull, and it can't be done in fewer."]
+  tab.click("Show me")
+  wait(10s)
+  expect tab.texts(css(".verdict")) == ["The recorded journey takes 1 pull."]
+  tab.click("Now you try")
+  tab.click("Hint")
+  pull(tab, "c1")
+  expect tab.texts(css(".verdict")) == ["1 pull, with help. Play it again on your own for stars."]
+}
+
+test "Show me plays a shortest journey" {
+  var turned = copy_of_map(3)
+  turned.turn(5)
+  tab = open_tab(address_of(turned))
+  hurry(tab)
+  tab.click("Show me")
+  wait(30s)
+  expect tab.texts(css(".verdict")) == ["The recorded journey takes 5 pulls."]
+}
+
+test "a link that's damaged, or fails a check, opens the first map and says so" {
+  set_time_limit(120s)
+  tab = open_tab(
+    each(
+      "/?homemade={little_link[..35]}",
+      "/?homemade=",
+      "/?homemade",
+      "/?map=3&homemade=%ff",
+      address_of(Design.first()),
+      address_of(drawn_on(little_map(), "b3", :bridge)),
+      address_of(drawn_on(little_map(), "c3", straight)),
+      address_of(drawn_on(little_map(), "e5", :ground(:meadow))),
+      address_of(crowded_map("a6")),
+    )
+  )
+  expect heading(tab) == ["Map 1 of 12", "First Light", "2"]
+  expect news(tab) == bad_link and tab.address() == "/?map=1"
+}
+
+test "a bad link leads to the first unfinished map, with its journey as it was left" {
+  tab = open_tab("/")
+  hurry(tab)
+  pull(tab, "c2 e5")
+  tab.click("Next map")
+  pull(tab, "e1")
+  tab.visit("/?homemade=x")
+  expect heading(tab)[0] == "Map 2 of 12" and pulls(tab) == "1" and news(tab) == bad_link
+  tab.reload()
+  expect news(tab) == "The train is where you left it."
+}
+
+test "each homemade map keeps its own journey and help, and any difference makes another map" {
+  var renamed = little_map(), turned = little_map()
+  renamed.name = "My map "
+  turned.turn(5)
+  other = each(drawn_on(little_map(), "g6", :ground(:wood)), renamed, turned)
+  tab = open_tab("/?homemade={little_link}")
+  hurry(tab)
+  pull(tab, "c1")
+  tab.click("Hint")
+  expect tab.attribute(css(".hinted"), "id") == tab.attribute(square("e5"), "id")
+  tab.reload()
+  expect pulls(tab) == "1" and says_helped(tab)
+  tab.visit(address_of(other))
+  expect heading(tab)[0] == "Homemade" and pulls(tab) == "0" and not says_helped(tab)
+  tab.press("r")
+
+  // A blank name is "My map", so this is the first map again.
+  tab.visit(address_of(little_map()))
+  expect tab.address() == "/?homemade={little_link}" and pulls(tab) == "1" and says_helped(tab)
+  pull(tab, "e5")
+  expect is_helped_win(tab, 2)
+}
+
+test "a hint that gives up costs nothing" {
+  set_time_limit(120s)
+
+  // The one way over the lakes to Alder is the crossing on f4, and there are many other crossings.
+  rows = "ZXXXXXX XXXXXXX HHmmmmm oooooXo mmmmmam XXXXXXX"
+  tab = open_tab("/?homemade=-{rows.replace(" ", "")}WWWWWWb3E1")
+  hurry(tab)
+  expect heading(tab)[2] == "4"
+  pull(tab, "f4")
+  tab.click("Hint")
+  expect news(tab) == "There are too many ways to try." and tab.count(css(".hinted")) == 0
+  tab.reload()
+  expect pulls(tab) == "1" and not says_helped(tab)
+}
