@@ -10,6 +10,8 @@ import ./views/help { Help }
 import ./views/masthead { Masthead }
 import ./views/squares { Squares, focus_map }
 import ./views/ticket { Ticket }
+import ./views/workbench { Workbench }
+import ./workshop
 
 with Speaker = BrowserSpeaker {}
 
@@ -26,7 +28,8 @@ var listener = Listener()
 
 fn obey(order: Order) {
   match order {
-    :undo => play.undo()
+    :undo => if play.is_put_away { workshop.undo() } else { play.undo() }
+    :start_over | :hint if play.is_put_away => {}
     :start_over => play.start_over()
     :hint => play.ask_for_hint()
     :focus_map => focus_map()
@@ -35,26 +38,30 @@ fn obey(order: Order) {
 }
 
 view Page() {
-  <title>"{play.outing.title} · Borrowed Track"</title>
+  <title>"{if play.is_put_away { "Workshop" } else { play.outing.title }} · Borrowed Track"</title>
   <div
     class="page light"
     on.keydown={if @listener.press(event, commands) is some(order) { obey(order) }}
   >
     <Masthead on.help={@shows_help = true}/>
-    <main class="table">
-      <div class="play-area">
-        <Board key={play.outing.place} drifts={play.game.railway.land.drifts} shown={play.shown}>
-          <Squares/>
-        </Board>
-        <p class="news" role="status">{play.news}</p>
-        if play.has_arrived { <Arrival/> }
-      </div>
-      <div class="side-panel">
-        <Ticket/>
-        <Controls/>
-      </div>
-    </main>
+    if play.is_put_away { <Workbench/> } else { <Table/> }
     if @shows_help { <Help on.close={@shows_help = false}/> }
     <Tooltips/>
   </div>
+}
+
+view Table() {
+  <main class="table">
+    <div class="play-area">
+      <Board key={play.outing.place} drifts={play.game.railway.land.drifts} shown={play.shown}>
+        <Squares/>
+      </Board>
+      <p class="news" role="status">{play.news}</p>
+      if play.has_arrived { <Arrival/> }
+    </div>
+    <div class="side-panel">
+      <Ticket/>
+      <Controls/>
+    </div>
+  </main>
 }

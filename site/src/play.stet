@@ -20,6 +20,9 @@ pub var outing = usual_outing()
 pub var game = Game(@outing.puzzle)
 var history = History<Game>.new()
 
+// The workshop has an address of its own, and puts the game away while it's open.
+pub var is_put_away = router.query("workshop") is not none
+
 // The line under the map.
 pub var news: Text = opening_news
 
@@ -63,11 +66,17 @@ task resume_on_loading { resume() }
 task follow_address {
   restart on router.url
 
+  was_put_away = replace(edit @is_put_away, router.query("workshop") is not none)
+  if @is_put_away {
+    interrupt()
+    return
+  }
+
   named = named_outing()
   is_bad_link = named is none and router.query("homemade") is not none
   wanted = named else usual_outing()
   router.replace(wanted.place.address())
-  if wanted.place != @outing.place {
+  if was_put_away or wanted.place != @outing.place {
     @outing = wanted
     resume()
   }

@@ -1,5 +1,6 @@
 // Where each thing is drawn. A tile is 100 units wide, and the map's top left corner is at 0, 0.
 import math { pi }
+import ./design { Design }
 import ./grid { Cell, Side, all_cells }
 import ./railway { Railway }
 import ./tile { Station, Tile }
@@ -51,6 +52,17 @@ pub fn at_rest(railway: Railway) -> Scene {
     cars: poses(railway.train, distance_to(railway.train), railway.train.size),
     waiting: railway.waiting,
     held_rows: held_rows(railway),
+  }
+}
+
+// Nothing slides in the workshop, so no row is shown as held.
+pub fn on_the_bench(design: Design) -> Scene {
+  (land, train) = (design.land(), design.train())
+  Scene {
+    pieces: all_cells.map(cell => Piece { tile: land.at(cell), at: middle_of(cell) }),
+    cars: poses(train, distance_to(train), train.size),
+    waiting: Station.all,
+    held_rows: [],
   }
 }
 

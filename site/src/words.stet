@@ -1,8 +1,10 @@
 // What the page says about tiles and moves.
+import ./design { Design }
 import ./game { Game }
 import ./grid { Cell }
 import ./railway { Move, Railway, Refusal, calls_at }
 import ./tile { Terrain }
+import ./train { Car }
 
 // Rows and columns are counted from 1, as a person would count them.
 pub fn place_of(cell: Cell) -> Text { "row {cell.row + 1}, column {cell.column + 1}" }
@@ -23,23 +25,34 @@ fn the(terrain: Terrain) -> Text {
   if terrain is :station(_, _) { name_of(terrain) } else { "the {name_of(terrain)}" }
 }
 
+// Its name, and which way it runs if it's a station.
+pub fn full_name_of(terrain: Terrain) -> Text {
+  :station(_, is_upright) = terrain else return name_of(terrain)
+  "{name_of(terrain)}, {if is_upright { "north to south" } else { "west to east" }}"
+}
+
 // All that a cell shows, for someone who can't see it.
 pub fn describe(railway: Railway, cell: Cell) -> Text {
   terrain = railway.land.at(cell).terrain
-  var parts: List<Text> = [name_of(terrain)]
-  if terrain is :station(station, is_upright) {
-    parts.push(if is_upright { "north to south" } else { "west to east" })
+  var parts: List<Text> = [full_name_of(terrain)]
+  if terrain is :station(station, _) {
     parts.push(if railway.waiting.has(station) { "{station.passengers} waiting" } else { "empty" })
   }
 
-  if railway.engine().cell == cell {
-    parts.push("engine facing {railway.engine().exit.name}")
-  } else if railway.train.any(car => car.cell == cell) {
-    parts.push("coach")
-  }
-
+  if car_on(cell, railway.train) is some(car) { parts.push(car) }
   if railway.refusal(cell) is none { parts.push("can be pulled") }
   "{place_of(cell)}: {parts.join(", ")}"
+}
+
+pub fn describe_drawn(design: Design, cell: Cell) -> Text {
+  tile = "{place_of(cell)}: {full_name_of(design.at(cell))}"
+  if car_on(cell, design.train()) is some(car) { "{tile}, {car}" } else { tile }
+}
+
+fn car_on(cell: Cell, train: [Car]) -> Text? {
+  engine = train[train.size - 1]
+  if engine.cell == cell { return "engine facing {engine.exit.name}" }
+  if train.any(car => car.cell == cell) { "coach" } else { none }
 }
 
 pub fn explain(refusal: Refusal, railway: Railway, gap: Cell) -> Text {

@@ -21,7 +21,7 @@ view MapLink(number: Int, title: Str) {
   <a
     href={place.address()}
     class.finished={is_finished}
-    aria-current={if play.outing.place == place { "page" }}
+    aria-current={if play.outing.place == place and not play.is_put_away { "page" }}
     aria-label="Map {number}, {title}{standing(stars, is_finished)}"
     data-tip={title}
   >

@@ -1,6 +1,7 @@
 import icons { Icon }
 import ../play
 import ../sound
+import ../workshop
 import ./main_line { MainLine }
 
 pub view Masthead(on.help) {
@@ -10,6 +11,9 @@ pub view Masthead(on.help) {
     <div class="tools">
       <button aria-label="Uncharted" data-tip="Play a newly made map" on.click={play.explore()}>
         <Icon name={icons.compass}/><span class="caption">"Uncharted"</span>
+      </button>
+      <button aria-label="Make a map" data-tip="Make a map" on.click={workshop.open()}>
+        <Icon name={icons.pencil}/><span class="caption">"Make a map"</span>
       </button>
       <button
         class="icon"

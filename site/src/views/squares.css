@@ -27,6 +27,11 @@
 
 .open:hover { box-shadow: inset 0 0 0 0.6cqw #fff, inset 0 0 3cqw #fff, 0 0 2cqw #ffd83d }
 
+.drawable { cursor: pointer }
+@media (hover: hover) {
+  .drawable:hover { box-shadow: inset 0 0 0 0.6cqw #fff }
+}
+
 .hinted::before {
   content: "";
   position: absolute;

@@ -3,6 +3,7 @@
 import ../grid { Cell, Side, all_cells }
 import ../play
 import ../words
+import ../workshop
 import ./preview { Preview }
 
 // The square that Tab comes to.
@@ -74,4 +75,20 @@ view Square(cell: Cell, on.aim: Cell?) {
       if event.click_count <= 1 { play.pull(cell) }
     }
   ></button>
+}
+
+// The same buttons in the workshop, where choosing one draws on it.
+pub view DraftSquares() {
+  <div class="squares" role="group" aria-label="The map" on.keydown={move_cursor(event)}>
+    for cell in all_cells key cell.index() {
+      <button
+        id={id_of(cell)}
+        class="plain square drawable"
+        tabindex={if cell == @cursor { 0 } else { -1 }}
+        aria-label={words.describe_drawn(workshop.draft, cell)}
+        on.focus={@cursor = cell}
+        on.click={workshop.use_tool(cell)}
+      ></button>
+    }
+  </div>
 }

@@ -1,0 +1,11 @@
+.palette { display: grid; grid-template-columns: repeat(auto-fill, minmax(2.5rem, 1fr)); gap: 3px }
+
+/* The pictures keep their own colors in a high-contrast theme, as the map does. */
+.choice { position: relative; display: block; margin: 0; border-radius: 9%; forced-color-adjust: none }
+svg { display: block; width: 100% }
+
+/* The radio button lies unseen over its picture. */
+input { position: absolute; inset: 0; width: 100%; height: 100%; margin: 0; opacity: 0; cursor: pointer }
+
+.choice:has(:checked) { z-index: 1; box-shadow: 0 0 0 1px var(--paper), 0 0 0 4px var(--livery) }
+.choice:has(:focus-visible) { outline: 2px solid var(--ink); outline-offset: 4px }

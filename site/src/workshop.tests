@@ -1,0 +1,141 @@
+import test_tabs { BrowserTab, css, open_tab, wait }
+import ./grid { all_cells }
+import ./player { hurry, is_drawn_as, news, pull, pulls, says_helped, square }
+import ./tile { all_terrains }
+import ./words
+
+with test_tabs
+
+const straight = "straight from west to east"
+const alder = "Alder station, west to east"
+
+pub fn open_workshop() -> BrowserTab {
+  tab = open_tab("/")
+  hurry(tab)
+  tab.click("Make a map")
+  tab
+}
+
+// Chooses that from the palette, and then each of the squares, such as "c1 e5".
+pub fn draw(tab: BrowserTab, choice: Str, names: Str) {
+  tab.click(choice)
+  for name in names.words() { tab.click(square(name)) }
+}
+
+pub fn draw_little_map(tab: BrowserTab) {
+  draw(tab, alder, "e3")
+  draw(tab, straight, "c1 e5")
+}
+
+// The labels of the squares that aren't bare meadow.
+fn drawn(tab: BrowserTab) -> List<Text> {
+  labels = all_cells.map(cell => tab.name_of(css("#square-{cell.index()}")))
+  labels.filter(label => not label.ends_with(": meadow"))
+}
+
+const first_draft: List<Text> = [
+  "row 3, column 1: straight from west to east, coach",
+  "row 3, column 2: straight from west to east, engine facing east",
+]
+
+test "the first draft is all meadow, with its rows sliding west and a train on a3 and b3" {
+  tab = open_workshop()
+  expect drawn(tab) == first_draft and tab.count(css(".tile")) == 42 and tab.count(css(".car")) == 2
+  expect tab.count(css(".row-sign[transform$='scale(1 1)']")) == 6
+  expect tab.is_disabled("Undo") and tab.count(css("nav [aria-current]")) == 0
+  expect tab.title() == "Workshop · Borrowed Track"
+}
+
+test "each of the game's tiles has its picture in the palette, and can be put on a square" {
+  tab = open_workshop()
+  for terrain in all_terrains {
+    draw(tab, words.full_name_of(terrain), "f2")
+    expect is_drawn_as(tab, ".palette input:checked + svg", terrain)
+    expect is_drawn_as(tab, "[data-tile='12']", terrain)
+  }
+}
+
+test "the draft outlasts a reload, but Undo doesn't" {
+  tab = open_workshop()
+  draw_little_map(tab)
+  before = drawn(tab)
+  tab.reload()
+  expect drawn(tab) == before and before.size == 5 and tab.is_disabled("Undo")
+}
+
+test "Undo takes back one change at a time, even after a look at a map, and that's saved too" {
+  tab = open_workshop()
+  draw(tab, alder, "e3 d3 d3")  // The last of these changes nothing.
+  expect drawn(tab) == first_draft + ["row 3, column 4: {alder}"]
+  tab.click("Map 2, Round the Bend")
+  tab.back()
+  tab.click("Undo")
+  expect drawn(tab) == first_draft + ["row 3, column 5: {alder}"]
+  tab.press("z")
+  expect drawn(tab) == first_draft and tab.is_disabled("Undo")
+  tab.reload()
+  expect drawn(tab) == first_draft
+}
+
+test "Undo goes back more than a thousand changes" {
+  set_time_limit(120s)
+  tab = open_workshop()
+  draw(tab, alder, "a1 b1 ".repeat(501))
+  for _ in 0..1002 { tab.press("z") }
+  expect drawn(tab) == first_draft
+}
+
+test "the game's keys don't reach the journey that's put away" {
+  tab = open_tab("/?map=3")
+  hurry(tab)
+  pull(tab, "e3")
+  tab.click("Make a map")
+  for key in ["z", "h", "r"] { tab.press(key) }
+  tab.back()
+  expect pulls(tab) == "1" and not says_helped(tab)
+}
+
+test "the replay stops at the workshop's door, and the player's own journey comes back after it" {
+  tab = open_tab("/?map=3")
+  hurry(tab)
+  pull(tab, "g1")
+  tab.click("Show me")
+  wait(2s)
+  tab.click("Make a map")
+  wait(20s)
+  tab.click("Map 3, The Wandering Platform")
+  expect pulls(tab) == "1" and news(tab) == "The train is where you left it."
+}
+
+test "two tabs draw on one draft, and Undo takes back the latest change, whoever made it" {
+  tabs = [open_workshop(), open_tab("/?workshop")]
+  draw(tabs[0], "lake", "a1")
+  draw(tabs[1], "wood", "b1")
+  both: List<Text> = ["row 1, column 1: lake", "row 1, column 2: wood"]
+  for tab in tabs { expect drawn(tab) == both + first_draft }
+  tabs[0].click("Undo")
+  for tab in tabs { expect drawn(tab) == both[..1] + first_draft }
+}
+
+test "a saved draft that's damaged gives way to the first" {
+  tab = open_workshop()
+  draw(tab, alder, "e3")
+  text = tab.stored(:local, "borrowed-track.draft") else panic("it's saved")
+  meadow = `{"ground":"meadow"}`
+  damaged = each(
+    Text("not JSON"),
+    text.replace_first("{meadow},", ""),
+    text.replace_first(meadow, `{"station":["alder",true]}`),
+  )
+  tab.store(:local, "borrowed-track.draft", damaged)
+  tab.reload()
+  expect drawn(tab) == first_draft
+}
+
+test "drawing goes on even if the draft can't be written" {
+  tab = open_workshop()
+  tab.set_storage_full(true)
+  draw_little_map(tab)
+  tab.click("Undo")
+  expect drawn(tab).size == 4
+}
