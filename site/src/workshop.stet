@@ -2,8 +2,8 @@
 import router
 import storage
 import extra/undo { History }
-import ./design { Design }
-import ./grid { Cell }
+import ./design { Coaches, Design, Name, Stand, name_length }
+import ./grid { Cell, Row, Side }
 import ./tile { Terrain }
 
 const opening_news = "Choose a tile, and then the squares to put it on."
@@ -15,8 +15,11 @@ pub var draft = @saved.value
 // Every change can be taken back, however many there have been.
 var history = History<Design>.new(max_steps: Size.largest())
 
+// Whether the latest step is a change of name that's still being typed.
+var is_typing = false
+
 // What choosing a square puts on it.
-pub type Tool = tile(Terrain)
+pub type Tool = tile(Terrain) | engine(facing: Side)
 
 pub var tool = Tool.tile(:track(:across))
 
@@ -32,22 +35,44 @@ pub fn pick_up(chosen: Tool) { @tool = chosen }
 pub fn use_tool(cell: Cell) {
   match copy @tool {
     :tile(terrain) => change(it => it.put(cell, terrain))
+    :engine(facing) => change(it => it.stand = Stand { ..it.stand, cell, facing })
   }
 }
+
+pub fn turn(row: Row) { change(it => it.turn(row)) }
+
+pub fn couple(coaches: Coaches) { change(it => it.stand.coaches = coaches) }
+
+// All that's typed in one visit to the field is one step for Undo.
+pub fn rename(typed: Str) {
+  name: Name = typed.first_chars(name_length)
+  catch_up()
+  if name == @draft.name { return }
+  if not @is_typing { @history.record(@draft) }
+  @draft.name = name
+  save(opening_news)
+  @is_typing = true
+}
+
+pub fn finish_typing() { @is_typing = false }
 
 pub fn undo() {
   if not @can_undo { return }
   catch_up()
   @history.undo(edit @draft)
-  @saved.set(@draft)
-  @news = "That change is taken back."
+  save("That change is taken back.")
 }
 
 fn change(make: pure fn(edit Design)) {
   catch_up()
   @history.change(edit @draft, make)
+  save(opening_news)
+}
+
+fn save(report: Str) {
   @saved.set(@draft)
-  @news = opening_news
+  @news = report
+  finish_typing()
 }
 
 // Another tab's change is a step of its own, so that Undo never wipes it out along with an older
@@ -58,4 +83,5 @@ fn catch_up() {
   if latest == @draft { return }
   @history.record(replace(edit @draft, latest))
   @news = opening_news
+  finish_typing()
 }

@@ -40,7 +40,9 @@ const first_draft: List<Text> = [
 
 test "the first draft is all meadow, with its rows sliding west and a train on a3 and b3" {
   tab = open_workshop()
-  expect drawn(tab) == first_draft and tab.count(css(".tile")) == 42 and tab.count(css(".car")) == 2
+  expect drawn(tab) == first_draft
+    and tab.count(css(".tile")) == 42
+    and tab.count(css(".board .car")) == 2
   expect tab.count(css(".row-sign[transform$='scale(1 1)']")) == 6
   expect tab.is_disabled("Undo") and tab.count(css("nav [aria-current]")) == 0
   expect tab.title() == "Workshop · Borrowed Track"
@@ -50,9 +52,66 @@ test "each of the game's tiles has its picture in the palette, and can be put on
   tab = open_workshop()
   for terrain in all_terrains {
     draw(tab, words.full_name_of(terrain), "f2")
-    expect is_drawn_as(tab, ".palette input:checked + svg", terrain)
+    expect is_drawn_as(tab, "[name='tool']:checked + svg", terrain)
     expect is_drawn_as(tab, "[data-tile='12']", terrain)
   }
+}
+
+test "each row's arrow can be turned, and turned back" {
+  row = each(1..=6)
+  tab = open_workshop()
+  tab.click("Turn row {row}, which slides west")
+  expect tab.attribute(css(".row-sign[transform$='scale(-1 1)']"), "transform")
+    == "translate(350 {row * 100 - 50}) scale(-1 1)"
+  tab.click("Turn row {row}, which slides east")
+  expect tab.count(css(".row-sign[transform$='scale(1 1)']")) == 6
+}
+
+test "the train can be put anywhere, facing any way, with one coach or two" {
+  (facing, degrees, coaches) = each(
+    ("north", "-90.0", ["row 4, column 4", "row 5, column 4"]),
+    ("east", "0.0", ["row 3, column 2", "row 3, column 3"]),
+    ("south", "90.0", ["row 1, column 4", "row 2, column 4"]),
+    ("west", "180.0", ["row 3, column 5", "row 3, column 6"]),
+  )
+  tab = open_workshop()
+  draw(tab, "engine facing {facing}", "d3")
+  pose = "rotate({degrees})"
+  expect tab.attribute(css(".board .engine"), "transform") == "translate(350.0 250.0) {pose}"
+  expect tab.attribute(css(":checked + svg .engine"), "transform") == "translate(0.0 0.0) {pose}"
+  tab.click("Two coaches")
+  expect drawn(tab).has("row 3, column 4: meadow, engine facing {facing}")
+  for place in coaches {
+    expect drawn(tab).any(it => it.starts_with(place) and it.ends_with("coach"))
+  }
+
+  expect tab.count(css(".board .car")) == 3
+  tab.click("Undo")
+  expect tab.is_checked("One coach") and tab.count(css(".board .car")) == 2
+}
+
+test "a name has up to thirty characters, whatever their size" {
+  character = each("a", "🚂")
+  tab = open_workshop()
+  tab.type("Name", character.repeat(30))
+  expect tab.value("Name") == character.repeat(30)
+  tab.type("Name", character.repeat(31))
+  expect tab.value("Name") == character.repeat(30)
+  tab.reload()
+  expect tab.value("Name") == character.repeat(30)
+}
+
+test "one visit to the name is one step for Undo, and its letters aren't shortcuts" {
+  tab = open_workshop()
+  draw(tab, "lake", "a1")
+  tab.focus("Name")
+  for key in ["m", "z"] { tab.press(key) }
+  tab.focus("Undo")
+  tab.type("Name", "Other")
+  tab.click("Undo")
+  expect tab.value("Name") == "mz"
+  tab.click("Undo")
+  expect tab.value("Name") == "" and drawn(tab).size == 3
 }
 
 test "the draft outlasts a reload, but Undo doesn't" {

@@ -48,7 +48,7 @@ view Engine() {
   }
 }
 
-view Coach(riders: List<Station>) {
+pub view Coach(riders: List<Station>) {
   <path class="wheels" d="M-27 -19 H-13 M13 -19 H27 M-27 19 H-13 M13 19 H27"/>
   <rect class="iron" x="30" y="-3" width="14" height="6"/>
   <rect class="boiler" x="-35" y="-19" width="70" height="38" rx="7"/>
