@@ -43,8 +43,8 @@ html, body, .page { background: var(--baize) }
 .tools { display: flex; gap: 0.4rem; margin-left: auto }
 
 /* The buttons that sit straight on the baize. */
-.tools button, .controls button { border: 1px solid #ffffff30; background: #ffffff14; color: var(--paper) }
-:is(.tools, .controls) button:hover:enabled { background: #ffffff29 }
+:is(.tools, .controls, .map-tools) button { border: 1px solid #ffffff30; background: #ffffff14; color: var(--paper) }
+:is(.tools, .controls, .map-tools) button:hover:enabled { background: #ffffff29 }
 
 .table {
   display: grid;
@@ -86,12 +86,15 @@ html, body, .page { background: var(--baize) }
 
   .table {
     position: relative;
-    grid-template: "board controls" auto "board news" auto "board ticket" 1fr / var(--board-width) minmax(0, 1fr);
+    grid-template:
+      "board controls" auto "board news" auto "board ticket" auto "board map-tools" 1fr
+      / var(--board-width) minmax(0, 1fr);
     gap: 0.25rem 0.6rem;
   }
   .play-area, .side-panel { display: contents }
   .board { grid-area: board }
   .controls { grid-area: controls }
   .ticket { grid-area: ticket }
+  .map-tools { grid-area: map-tools; margin-top: 0.35rem }
   .news { grid-area: news; align-content: center; min-height: 4.2em; margin: 0; font-size: 0.875rem }
 }

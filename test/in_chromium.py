@@ -41,6 +41,18 @@ EAR = """
 """
 
 
+# A browser that won't let a page copy anything.
+LOCKED_CLIPBOARD = """
+  navigator.clipboard.writeText = () => Promise.reject(new DOMException("", "NotAllowedError"))
+  document.execCommand = () => false
+"""
+
+
+def homemade(marks):
+    """The address of a map called "A", whose marks are explained in site/src/link.stet."""
+    return "/?homemade=41-" + marks.replace(" ", "")
+
+
 class QuietHandler(http.server.SimpleHTTPRequestHandler):
     def log_message(self, *_):
         pass
@@ -117,6 +129,9 @@ class Tab:
         for kind in ["keyDown", "keyUp"]:
             self.send("Input.dispatchKeyEvent", type=kind, key=key)
 
+    def text(self, selector):
+        return self.run(f"document.querySelector({selector!r})?.textContent")
+
     def set_media(self, features):
         listed = [{"name": name, "value": value} for name, value in features.items()]
         self.send("Emulation.setEmulatedMedia", features=listed)
@@ -154,6 +169,38 @@ class BuiltSite(unittest.TestCase):
         previewed = self.tab.picture()
         self.tab.run("document.querySelector('[data-tile=\"25\"] .track').remove()")  # It's on e4.
         self.assertTrue(self.tab.picture() == previewed, "the old straight can be seen")
+
+    def test_a_link_that_cannot_be_copied_is_shown_and_selected(self):
+        self.tab.visit(homemade("mmHmmmm mmmmmmm HHmmAmm mmmmmmm mmmmHmm mmmmmmm WWWWWW b3E1"))
+        self.tab.run(LOCKED_CLIPBOARD)
+        self.tab.click(".map-tools button + button")
+        self.tab.wait_for(".map-tools input:focus")
+        self.assertEqual(self.tab.run("getSelection().toString()"), self.tab.run("location.href"))
+        self.assertEqual(self.tab.text(".map-tools [role=status]"), "")
+
+    def test_the_longest_searches_answer_within_five_seconds(self):
+        def answer_to(step, argument):
+            start = time.monotonic()
+            step(argument)
+            news = self.tab.text(".news")
+            self.assertLess(time.monotonic() - start, 5)
+            return news
+
+        for marks in [
+            "XXXXXXX XXXXXXX HHmmmmm XXXXXXX XXXXXXX Ammmmmm WWWWWW b3E1",
+            "FZFZFZA XXXXXXB XXmXXXC XXXXXXD XXXXXXo LXJLXJo EEEEEE c2S1",  # Its runs are long.
+        ]:
+            self.assertIn("doesn't hold a map", answer_to(self.tab.visit, homemade(marks)))
+
+        # Pulling f4 takes away the only way over the lakes.
+        self.tab.set_media({"prefers-reduced-motion": "reduce"})
+        self.tab.visit(homemade("ZXXXXXX XXXXXXX HHmmmmm oooooXo mmmmmam XXXXXXX WWWWWW b3E1"))
+        self.tab.click("#square-26")
+        self.assertIn("too many ways", answer_to(self.tab.press, "h"))
+        self.tab.click(".map-tools button")
+        self.tab.wait_for(".palette")
+        self.tab.click("#square-0")  # A straight takes the place of the only curve.
+        self.assertIn("too many ways", answer_to(self.tab.click, ".finish .primary"))
 
     def test_each_sound_of_a_game_reaches_the_speaker(self):
         self.tab.visit("/?map=1")

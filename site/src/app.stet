@@ -7,6 +7,7 @@ import ./views/arrival { Arrival }
 import ./views/board { Board }
 import ./views/controls { Controls }
 import ./views/help { Help }
+import ./views/map_tools { MapTools }
 import ./views/masthead { Masthead }
 import ./views/squares { Squares, focus_map }
 import ./views/ticket { Ticket }
@@ -62,6 +63,7 @@ view Table() {
     <div class="side-panel">
       <Ticket/>
       <Controls/>
+      <MapTools/>
     </div>
   </main>
 }

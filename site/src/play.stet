@@ -99,6 +99,13 @@ pub fn resume() {
   if @game.pulls() > 0 { @news = words.welcome_back(@game) }
 }
 
+// Opens a map that has been checked already, so that its address needs no second search.
+pub fn set_out(take checked: Outing) {
+  @outing = checked
+  resume()
+  router.push(@outing.place.address())
+}
+
 pub fn explore() {
   router.push(Place.uncharted(1 + Random.below(last_seed)).address())
 }

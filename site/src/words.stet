@@ -2,6 +2,7 @@
 import ./design { Design }
 import ./game { Game }
 import ./grid { Cell }
+import ./inspector { Flaw }
 import ./railway { Move, Railway, Refusal, calls_at }
 import ./tile { Terrain }
 import ./train { Car }
@@ -68,6 +69,16 @@ pub fn explain(refusal: Refusal, railway: Railway, gap: Cell) -> Text {
     }
     :blocked(terrain) =>
       "That would leave {the(terrain)} before the engine, and you can't build there."
+  }
+}
+
+pub fn explain_flaw(flaw: Flaw) -> Text {
+  match flaw {
+    :no_station => "Add a station."
+    :off_the_track => "The train must stand on loose track that joins."
+    :rails_go_on => "The engine must start where its rails end."
+    :no_way => "There's no way to win within {inspector.most_pulls} pulls."
+    :too_many_ways => "There are too many ways to try. Take away some track."
   }
 }
 

@@ -4,7 +4,10 @@ import storage
 import extra/undo { History }
 import ./design { Coaches, Design, Name, Stand, name_length }
 import ./grid { Cell, Row, Side }
+import ./outing { Outing }
+import ./play
 import ./tile { Terrain }
+import ./words
 
 const opening_news = "Choose a tile, and then the squares to put it on."
 
@@ -29,6 +32,23 @@ pub var news: Text = opening_news
 pub live can_undo = @history.can_undo()
 
 pub fn open() { router.push("?workshop") }
+
+pub fn edit_a_copy() {
+  name = Name.of(play.outing.title) else panic("every map's title fits")
+  design = Design.copy_of(play.outing.puzzle.start, name)
+  change(it => it = design)
+  open()
+}
+
+pub fn play_it() {
+  outing = Outing(:homemade(@draft.named())) catch flaw {
+    @news = words.explain_flaw(flaw)
+    return
+  }
+
+  @news = opening_news
+  play.set_out(outing)
+}
 
 pub fn pick_up(chosen: Tool) { @tool = chosen }
 

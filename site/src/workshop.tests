@@ -6,8 +6,8 @@ import ./words
 
 with test_tabs
 
-const straight = "straight from west to east"
-const alder = "Alder station, west to east"
+pub const straight = "straight from west to east"
+pub const alder = "Alder station, west to east"
 
 pub fn open_workshop() -> BrowserTab {
   tab = open_tab("/")
@@ -28,12 +28,12 @@ pub fn draw_little_map(tab: BrowserTab) {
 }
 
 // The labels of the squares that aren't bare meadow.
-fn drawn(tab: BrowserTab) -> List<Text> {
+pub fn drawn(tab: BrowserTab) -> List<Text> {
   labels = all_cells.map(cell => tab.name_of(css("#square-{cell.index()}")))
   labels.filter(label => not label.ends_with(": meadow"))
 }
 
-const first_draft: List<Text> = [
+pub const first_draft: List<Text> = [
   "row 3, column 1: straight from west to east, coach",
   "row 3, column 2: straight from west to east, engine facing east",
 ]

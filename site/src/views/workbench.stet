@@ -36,6 +36,9 @@ pub view Workbench() {
         <button disabled={not workshop.can_undo} on.click={workshop.undo()}>
           <Icon name={icons.undo_2}/>"Undo"
         </button>
+        <button class="primary" on.click={workshop.play_it()}>
+          <Icon name={icons.play}/>"Play it"
+        </button>
       </div>
       <p class="news" role="status">{workshop.news}</p>
     </section>

@@ -1,0 +1,36 @@
+// What can be done with the map itself, apart from playing it.
+import browser
+import icons { Icon }
+import router
+import ../play
+import ../workshop
+
+pub view MapTools() {
+  <div class="map-tools">
+    <button on.click={workshop.edit_a_copy()}><Icon name={icons.square_pen}/>"Edit a copy"</button>
+    if play.outing.place is :homemade(_) { <CopyLink key={play.outing.place}/> }
+  </div>
+}
+
+type Copying = untried | copied | refused(link: Text)
+
+view CopyLink() {
+  var copying = Copying.untried
+
+  action copy_link() {
+    skip if running
+
+    link = "{window.origin}{router.url}"
+    @copying = :untried
+    @copying = if await Clipboard.write(link) { :copied } else { :refused(link) }
+  }
+
+  <button on.click={copy_link()}><Icon name={icons.link}/>"Copy link"</button>
+  <p role="status">if @copying == :copied { "The link is copied." }</p>
+  if @copying is :refused(link) {
+    <label>
+      "This browser wouldn't copy the link, so here it is."
+      <input readonly autofocus value={link} on.mount={element.select()}/>
+    </label>
+  }
+}
