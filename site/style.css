@@ -57,6 +57,11 @@ html, body, .page { background: var(--baize) }
 .side-panel { display: grid; gap: 1rem }
 .news { min-height: 3em; margin: 1.5rem 0 0; line-height: 1.4; text-align: center; text-wrap: balance }
 
+/* A low window has a narrow page, where this caption would crowd the maps' stops. */
+@media (max-height: 41rem) {
+  .tools .make .caption { display: none }
+}
+
 @media (max-width: 64rem) {
   .masthead { column-gap: 0.75rem }
   .masthead h1 { font-size: 1.6rem }
@@ -70,6 +75,13 @@ html, body, .page { background: var(--baize) }
   .side-panel { padding-inline: 0.5rem }
   .side-panel .controls { order: -1 }
   .news { margin-top: 1rem; font-size: 0.95rem }
+}
+
+/* The title and the buttons share one line, even on a small phone. */
+@media (max-width: 26rem) {
+  .masthead h1 { font-size: min(1.6rem, 6.9vw) }
+  .tools { gap: 0.25rem }
+  .tools button { padding-inline: 0.45rem }
 }
 
 /* A phone held sideways. The map fills the height under a one-line masthead, with the buttons, the

@@ -1,7 +1,8 @@
-// The page on a phone that's held sideways.
+// The page on a phone, mostly one that's held sideways.
 import test_tabs { BrowserTab, css, open_blank_tab, wait }
 import ./atlas
-import ./player { hurry, pull }
+import ./link { little_link }
+import ./player { hurry, pull, square }
 
 with test_tabs
 
@@ -104,4 +105,53 @@ test "the stamp for help keeps clear of the digits above it, and the label below
   }
 
   expect tab.bounding_box(css(".ticket .label")).y - (stamp.y + stamp.height) >= 4.0
+}
+
+test "the whole draft can be seen while any tile is chosen, with no scrolling from side to side" {
+  set_time_limit(120s)
+  phone =
+    open_sideways("/?workshop", each((390, 800), (800, 360), (667, 375), (568, 320), (360, 640)))
+  for place in 1..=26 {
+    phone.tab.click(css(".choice:nth-child({place}) [name='tool']"))
+    phone.expect_on_screen(".square, .choice:nth-child({place}) [name='tool']", 43)
+  }
+
+  expect phone.tab.bounding_boxes(css(".square")).all(box => box.width >= 40.0)
+  expect not phone.tab.overflows_horizontally(css("html"))
+}
+
+test "what Play it says can be seen along with the draft" {
+  phone = open_sideways("/?workshop", each((390, 800), (800, 360), (667, 375)))
+  phone.tab.click("Alder station, west to east")
+  phone.tab.click(square("b3"))
+  phone.tab.click("Play it")
+  expect phone.tab.is_visible("The train must stand on loose track that joins.")
+  phone.expect_on_screen(".square, .news", 43)
+}
+
+test "a homemade map with the widest name fits as any other does, there and back from the workshop" {
+  phone = open_sideways("/?homemade={little_link}", each((390, 800), (800, 360), (667, 375)))
+  phone.tab.click("Edit a copy")
+  phone.expect_on_screen(".square", 42)
+  phone.tab.type("Name", "W".repeat(30))
+  phone.tab.click("Play it")
+  phone.expect_playable()
+  expect not phone.tab.overflows_horizontally(css("html"))
+  expect not phone.tab.overflows_horizontally(css(".ticket h2"))
+}
+
+test "the masthead's buttons stay on the title's line, and its stops don't run into each other" {
+  tab = open_sideways("/", (1280, 800)).tab
+  for (width, height) in [
+    (320, 640), (360, 640), (420, 800), (560, 320), (833, 800), (1025, 800), (1366, 560),
+    (1366, 660),
+  ] {
+    tab.resize(width, height)
+    title = tab.bounding_box(css("h1"))
+    expect tab.bounding_box(css(".tools")).y < title.y + title.height
+    dots = tab.bounding_boxes(css(".dot"))
+    for place in 1..dots.size {
+      expect dots[place].x - dots[place - 1].x >= dots[place].width - 0.1
+    }
+  }
 }

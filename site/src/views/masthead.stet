@@ -12,7 +12,7 @@ pub view Masthead(on.help) {
       <button aria-label="Uncharted" data-tip="Play a newly made map" on.click={play.explore()}>
         <Icon name={icons.compass}/><span class="caption">"Uncharted"</span>
       </button>
-      <button aria-label="Make a map" data-tip="Make a map" on.click={workshop.open()}>
+      <button class="make" aria-label="Make a map" data-tip="Make a map" on.click={workshop.open()}>
         <Icon name={icons.pencil}/><span class="caption">"Make a map"</span>
       </button>
       <button

@@ -1,4 +1,4 @@
-.palette { display: grid; grid-template-columns: repeat(auto-fill, minmax(2.5rem, 1fr)); gap: 4px }
+.palette { display: grid; grid-template-columns: repeat(auto-fill, minmax(2.35rem, 1fr)); gap: 4px }
 .choices { display: contents }
 
 /* The pictures keep their own colors in a high-contrast theme, as the map does. */
