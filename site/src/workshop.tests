@@ -198,3 +198,11 @@ test "drawing goes on even if the draft can't be written" {
   tab.click("Undo")
   expect drawn(tab).size == 4
 }
+
+test "How to play explains the workshop, and opens there too" {
+  tab = open_workshop()
+  tab.press("?")
+  for phrase in ["Make a map", "Edit a copy", "Play it", "within 8 pulls", "Copy link"] {
+    expect tab.has_text(css("dialog"), phrase)
+  }
+}

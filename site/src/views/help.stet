@@ -2,6 +2,7 @@
 import widgets/dialog { Dialog }
 import widgets/shortcuts
 import ../commands { commands }
+import ../inspector { most_pulls }
 import ../tile { Station, Terrain, Tile }
 import ./tile_art { TileArt }
 
@@ -32,6 +33,13 @@ pub view Help(on.close) {
       <strong>"Help costs the stars."</strong>
       " If Hint marks a tile, or you take over from Show me, a win finishes the map but earns no "
       "stars and no best. Undo doesn't take help back. Start over to try on your own."
+    </p>
+    <p>
+      <strong>"Make your own."</strong>
+      " Make a map opens the workshop, and Edit a copy starts you off from any map. Choose a tile or "
+      "an engine, and then the squares to put it on. Choose a row's arrow to turn it. Play it checks "
+      "that your map can be won within {most_pulls} pulls. Its address then holds the whole map, so "
+      "use Copy link to keep it, or to send it to a friend."
     </p>
     <details>
       <summary>"Keyboard shortcuts"</summary>
