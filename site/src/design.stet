@@ -101,6 +101,9 @@ pub const default_name = "My map"
 
 // The same design, with the name that it's played under.
 pub fn Design.named(self) -> Design {
+  claim result.terrain == @terrain and result.drifts == @drifts and result.stand == @stand
+  claim if @name.is_blank() { result.name == "My map" } else { result.name == @name }
+
   if @name.is_blank() { Design { ..self, name: default_name } } else { self }
 }
 

@@ -45,7 +45,9 @@ pub type Outing {
 }
   // However it was come by, a homemade map is played as it was drawn, and its par can't be beaten.
   claim if @place is :homemade(design) {
-    is_start_of(@puzzle.start, design) and solver.takes_at_least(@puzzle.start, @puzzle.par())
+    @title == design.name
+      and is_start_of(@puzzle.start, design)
+      and solver.takes_at_least(@puzzle.start, @puzzle.par())
   }
 
 // Only a homemade map can have a flaw.

@@ -57,14 +57,14 @@ pub type Terrain =
 pub const all_terrains: List<Terrain> = [
   :track(:across), :track(:upright), :track(:north_east), :track(:north_west),
   :track(:south_east), :track(:south_west), :track(:crossing), :bridge,
-  :station(:alder, false), :station(:alder, true), :station(:bramble, false), :station(:bramble, true),
-  :station(:clover, false), :station(:clover, true), :station(:damson, false), :station(:damson, true),
+  :station(:alder, false), :station(:alder, true), :station(:bramble, false),
+  :station(:bramble, true),
+  :station(:clover, false), :station(:clover, true), :station(:damson, false),
+  :station(:damson, true),
   :ground(:meadow), :ground(:wood), :ground(:pasture), :ground(:wheat), :lake, :river,
 ]
 
-pub proof fn each_terrain_is_listed(terrain: Terrain) {
-  claim all_terrains.count_of(terrain) == 1
-}
+pub proof fn each_terrain_is_listed(terrain: Terrain) { claim all_terrains.count_of(terrain) == 1 }
 
 pub fn Terrain.rails(self) -> Rails? {
   match self {

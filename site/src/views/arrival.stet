@@ -21,7 +21,9 @@ pub view Arrival() {
 view Invitation() {
   <div class="words">
     <h2>"That's how it's done"</h2>
-    <p class="verdict">"The recorded journey takes {play.game.pulls().with_noun("pull", "pulls")}."</p>
+    <p class="verdict">
+      "The recorded journey takes {play.game.pulls().with_noun("pull", "pulls")}."
+    </p>
   </div>
   <div class="choices">
     <button class="primary" autofocus on.click={play.start_over()}>"Now you try"</button>

@@ -26,7 +26,9 @@ view CopyLink() {
   }
 
   <button on.click={copy_link()}><Icon name={icons.link}/>"Copy link"</button>
-  <p role="status">if @copying == :copied { "The link is copied." }</p>
+  <p role="status">
+    if @copying == :copied { "The link is copied." }
+  </p>
   if @copying is :refused(link) {
     <label>
       "This browser wouldn't copy the link, so here it is."

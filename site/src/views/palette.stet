@@ -14,7 +14,7 @@ pub view Palette() {
     <div class="choices" role="radiogroup" aria-label="Palette">
       for id, terrain in all_terrains key id {
         <ToolChoice tool={:tile(terrain)} label={words.full_name_of(terrain)}>
-          <TileArt tile={Tile { id, terrain }} waiting={Station.all}/>
+          <TileArt tile={Tile { id, terrain }} waiting={copy Station.all}/>
         </ToolChoice>
       }
       for facing in Side.all {
@@ -36,7 +36,12 @@ fn pose_facing(side: Side) -> Pose {
 }
 
 view ToolChoice(tool: Tool, label: Str, children: view()) {
-  <Choice name="tool" label={label} is_chosen={workshop.tool == tool} on.choose={workshop.pick_up(tool)}>
+  <Choice
+    name="tool"
+    label={label}
+    is_chosen={workshop.tool == tool}
+    on.choose={workshop.pick_up(tool)}
+  >
     children()
   </Choice>
 }
