@@ -25,15 +25,8 @@ pub fn read(text: Str) -> Design? {
 pub proof fn reads_back(design: Design) {
   claim read(write(design)) == design
 
-  marks = marks_of(design)
-  hex = codec.hex(design.name)
   marks_read_back(design)
-  prove every mark in marks { mark < 128 }
-  utf8_ascii(marks)
   codec.hex_digits_match_bytes(design.name)
-  prove write(design).bytes == hex.bytes + ['-'] + marks
-  prove write(design).cut('-').0 == hex
-  prove write(design).cut('-').1 is some(rest) and rest.bytes == marks
 }
 
 proof fn marks_read_back(design: Design) {
@@ -42,28 +35,20 @@ proof fn marks_read_back(design: Design) {
   marks = marks_of(design)
   prove marks[..cell_count] == design.terrain.map(terrain_mark)
   prove marks[cell_count..stand_at] == design.drifts.map(drift_mark)
-  prove marks[stand_at..] == stand_marks(design.stand)
   terrain_reads_back(design.terrain)
   drifts_read_back(design.drifts)
-  prove stand_in(stand_marks(design.stand)) == design.stand
 }
 
 proof fn terrain_reads_back(terrain: [Terrain]) {
   claim terrain.map(terrain_mark).filter_map(terrain_for) == terrain
 
-  if terrain.last() is some(last) {
-    prove terrain_for(terrain_mark(last)) == last
-    terrain_reads_back(terrain[..terrain.size - 1])
-  }
+  if terrain.size > 0 { terrain_reads_back(terrain[..terrain.size - 1]) }
 }
 
 proof fn drifts_read_back(drifts: [Drift]) {
   claim drifts.map(drift_mark).filter_map(drift_for) == drifts
 
-  if drifts.last() is some(last) {
-    prove drift_for(drift_mark(last)) == last
-    drifts_read_back(drifts[..drifts.size - 1])
-  }
+  if drifts.size > 0 { drifts_read_back(drifts[..drifts.size - 1]) }
 }
 
 const stand_at = cell_count + row_count
