@@ -1,8 +1,10 @@
-import ./design { alder, cell, copy_of_map, drawn_on, little_map, straight, with_train }
-import ./grid { all_cells }
-import ./plain_railway
+import random { Rng }
+import ./design { Stand, alder, cell, copy_of_map, drawn_on, little_map, straight, with_train }
+import ./grid { Side, all_cells }
+import ./plain_railway { Plain }
 import ./sketch
 import ./surveyor
+import ./tile { Rails, all_terrains }
 
 fn par_of(design: Design) -> Int { inspect(design).par() }
 
@@ -83,4 +85,62 @@ test "a change to a copy changes its par, up to eight pulls" {
 test "the search gives up on a map that's full of crossings" {
   set_time_limit(120s)
   expect inspect(crowded_map("a6")) fails Flaw.too_many_ways
+}
+
+// Unlike those of the twelve, its train may start anywhere, and on curves and crossings.
+fn any_design(edit rng: Rng) -> Design {
+  var design = Design.first()
+  for square in rng.sample(all_cells, 12) {
+    design.put(square, all_terrains[rng.below(if rng.chance(0.7) { 8 } else { 22 })])
+  }
+
+  for row in 0..6 {
+    if rng.chance(0.5) { design.turn(row) }
+  }
+
+  design.put(all_cells[rng.below(42)], :station(:alder, is_upright: rng.chance(0.5)))
+  design.stand = Stand {
+    cell: all_cells[rng.below(42)],
+    facing: Side.all[rng.below(4)],
+    coaches: 1 + rng.below(2),
+  }
+
+  for place in 0..=design.stand.coaches {
+    car = design.train().reversed().get(place) else break
+    fitting = Rails.all.filter(rails => rails.sides.has(car.exit))
+    design.put(car.cell, :track(fitting[rng.below(fitting.size)]))
+  }
+
+  design
+}
+
+fn can_win(plain: Plain, pulls: Int) -> Bool {
+  if plain.waiting.is_empty() { return true }
+  pulls > 0
+    and all_cells.any(
+      gap => plain.after(gap.row, gap.column) is some(next) and can_win(next, pulls - 1)
+    )
+}
+
+test "the plain rules agree with the par of a design, or that it can't be won" {
+  set_time_limit(120s)
+  var rng = random.new(1), passed = 0, hopeless = 0
+  for _ in 0..300 {
+    design = any_design(edit rng)
+    plain = plain_railway.from(start_of(design) else continue)
+    puzzle = inspect(design) catch flaw {
+      if flaw == :no_way {
+        expect not can_win(plain, 8)
+        hopeless += 1
+      }
+
+      continue
+    }
+
+    expect plain.is_won_by(puzzle.journey) and not can_win(plain, puzzle.par() - 1)
+    expect Design.copy_of(puzzle.start, design.name) == design
+    passed += 1
+  }
+
+  expect passed >= 20 and hopeless >= 20
 }

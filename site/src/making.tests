@@ -187,3 +187,11 @@ test "the little map can be drawn and played with the keyboard alone" {
   wait(5s)
   expect tab.count(css(".arrival .lit")) == 3
 }
+
+test "no run of clicks and keys in the workshop or on a homemade map makes the page panic" {
+  set_time_limit(120s)
+  tab = open_tab("/?homemade={little_link}")
+  if each(false, true) { tab.click("Edit a copy") }
+  tab.run_random_steps(80)
+  expect tab.count(css(".tile")) == 42
+}

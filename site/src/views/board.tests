@@ -1,6 +1,7 @@
 import random { Rng }
 import test_tabs { BrowserTab, css, open_tab, wait }
 import ../atlas
+import ../design { Design, drawn_on, little_map, with_train }
 import ../grid { all_cells }
 import ../outing { Outing, Place }
 import ../plain_railway { Plain }
@@ -65,9 +66,20 @@ const interruptions: List<Interruption> = [
   :stopped_replay,
 ]
 
+// Its train starts on a curve and a crossing, as none does on any other kind of map.
+fn round_a_bend() -> Design {
+  bend = drawn_on(drawn_on(little_map(), "a3", :track(:south_east)), "a4 b3 g2", :track(:crossing))
+  with_train(bend, "b3", :east, 2).named()
+}
+
 test "whatever interrupts a game, the player gets it back, with all that they could undo" {
   set_time_limit(120s)
-  (seed, place) = each((1, Place.chapter(3)), (2, Place.chapter(12)), (3, Place.uncharted(2)))
+  (seed, place) = each(
+    (1, Place.chapter(3)),
+    (2, Place.chapter(12)),
+    (3, Place.uncharted(2)),
+    (4, Place.homemade(round_a_bend())),
+  )
   start = Outing(place).puzzle.start
   var game = Match { tab: open_tab("/{place.address()}"), plain: plain_railway.from(start) }
   var rng = random.new(seed)
