@@ -14,3 +14,7 @@ input { position: absolute; inset: 0; width: 100%; height: 100%; margin: 0; opac
 
 .choice:has(:checked) { z-index: 1; box-shadow: 0 0 0 1px var(--paper), 0 0 0 4px var(--livery) }
 .choice:has(:focus-visible) { outline: 2px solid var(--ink); outline-offset: 4px }
+
+@media (forced-colors: active) {
+  .choice:has(:focus-visible) { outline-color: CanvasText }
+}
