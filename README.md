@@ -13,6 +13,7 @@ Choose a glowing tile. It's laid before the engine, its row slides shut, and the
 as long as the rails join. Drive through every station to collect its passengers.
 
 - There are twelve maps, and **Uncharted** makes a new one, which can be shared by its address.
+  You can also make your own, in the workshop.
 - **Par** is the fewest pulls that win a map. It earns three stars, one or two pulls more earn two,
   and any other win earns one. The browser keeps your best for each of the twelve. A saved best
   that's below par can't be real, so it counts as none.
@@ -62,6 +63,8 @@ Stars and bests are for wins without help.
 - Undo takes back each change to the draft, including that one, until the page is reloaded. What's
   typed in one visit to the name's field is one change. Tabs share the draft, and a change from
   another tab can be undone like any other.
+- By keyboard, Tab goes through the rows' arrows, the map, the palette and the coaches, and the arrow
+  keys go around the last three. `z` is Undo and `m` goes to the map, as in a game.
 
 **Play it** checks the draft, and gives the first of these that applies:
 
@@ -78,9 +81,10 @@ the twelve maps takes about 60,000.
 A draft that passes opens as a **homemade** map.
 
 - Its address holds the whole map, and is how its maker keeps it. **Copy link** copies that, or
-  shows it for copying if the browser refuses.
+  shows it for copying if the browser refuses. site/src/link.stet gives its form.
 - An address gets the same checks as a draft. One that's damaged or fails a check opens the map that
-  an address with no map would, and says "That link doesn't hold a map that can be played."
+  an address with no map would, and says "That link doesn't hold a map that can be played." One
+  that's been edited into another playable map opens that map.
 - The usual rules apply, including stars and help. Par is the fewest pulls, and Show me plays such a
   journey. Hint has the same limit as Play it, and may give up with "There are too many ways to
   try.", which costs nothing.
@@ -121,8 +125,12 @@ These hold for every map and every pull:
 | Recording a helped win changes no best, and notes the map as won with help. Any other win becomes the map's best, unless a real one is better. Other maps keep theirs. | `Progress.record` |
 | A saved count is a real best just when it's no less than the par that it's compared with. | `Progress.real_best` |
 | Keeping an unfinished game keeps its pulls and whether it's helped, and leaves other maps' alone. Nothing is kept of one that's won, or that has neither pulls nor help. | `Unfinished.keep` |
-| The search behind Hint gives a journey that wins, and no shorter one does. If it gives none, there's none within its limit. | `shortest_journey` |
+| The search behind Hint gives a journey that wins, and no shorter one does. If it gives none, there's none within its limit. The same goes for a search that may give up, whenever it doesn't. | `shortest_journey`, `search` |
 | An uncharted map has a par of five or six, which can't be beaten. | `survey` |
+| A homemade map that's opened has a complete journey, and its par is the fewest pulls. It starts with just the tiles, arrows, train and name of its design. It's a `Puzzle` like any other, so all the rules above hold on it. | `Outing`, `Puzzle` |
+| A design is refused for its station, its train or its rails just when that's the first check that it fails. It's said to have no way to win only if there's none within 8 pulls, and none passes with a par above 8. | `inspect`, `start_of` |
+| The text that's written for a design's address reads back as exactly that design: its tiles, arrows, train and name. A name changes for play only if it's blank. | `reads_back`, `Design.named` |
+| A design has no station twice. Putting down a tile changes that square alone, apart from the meadow that a moved station leaves. Turning an arrow changes that row alone. | `Design`, `Design.put`, `Design.turn` |
 | A count of pulls is worth the stars that are listed above. | `stars_for` |
 | No address names a numbered map that isn't there. | `place_in` |
 | The page asks for no sound while Sound is off, and animates a move only after the browser has said that reduced motion is off. | the top of app.stet |
@@ -133,6 +141,8 @@ The proofs stop here:
   doesn't run out. The search for an uncharted map isn't proved to end, but every seed has been tried.
 - They take as given which sides each shape of rail joins, and don't say which reason a
   refusal gives.
+- They don't say when a search gives up, or that it's quick. Nor do they follow a design's text
+  through the browser's address bar, or say which design Play it and Edit a copy use.
 - The last row rests on Stet's experimental model of a page, and doesn't cover the style sheets'
   own animations. Nothing else about the page is proved, such as which square a click pulls, which
   limit Hint gives its search, which game Undo brings back, or which map and par a score is saved
@@ -149,10 +159,19 @@ that no `Puzzle` can be made without one.
 
 - That all twelve maps pass that check, and that their pars can't be beaten. The proved search finds
   no shorter journey on any of them.
+- That copies of the twelve pass the workshop's checks within the limit, with the same start and par.
+- That Play it, a homemade address and Hint answer within five seconds. That's timed in Chromium, on
+  maps that use up the whole limit. Opening the slowest that was found took 0.3 seconds, and 1.3
+  with the processor slowed six times.
+- That a link opens the same map in another browser, that its form stays as it is, and that one
+  that's cut short or damaged is refused.
+- The workshop's page: drawing, Undo, the saved draft, two tabs, Copy link, the keys, the fit on
+  phones, and that it leaves every map's journey alone.
 - That an uncharted address keeps its map. The tests fix what 62 seeds give, and open one of them
   in the page. Each of the 99,999 seeds was also tried once, in a native build and outside the
   tests. All gave a map, and the slowest took 0.4 seconds.
-- That a second, plain version of the rules agrees, on generated games and on recorded journeys.
+- That a second, plain version of the rules agrees, on generated games, on recorded journeys and on
+  the pars of generated designs.
 - That the page shows what the rules did. It's played beside the plain version on all twelve maps,
   and its tiles, cars, padlocks and ticket are compared after each pull, refusal and undo.
 - That an unfinished journey is saved, and comes back after a reload, another map or the replay.
@@ -177,9 +196,11 @@ It's all in site/src.
 |-|-|
 | The rules | grid, tile, landscape, train, railway, puzzle, game |
 | The maps | atlas (the twelve), sketch (their notation), surveyor (new ones), solver, outing |
+| Homemade maps | design, inspector (its checks), link (its address) |
 | What's shown and said, as plain functions | scene, motion, words |
-| The page's state | play, stage, progress, unfinished, sound |
+| The page's state | play, workshop, stage, progress, unfinished, sound |
 | The views | app, commands, and views/ |
 
 The page uses Stet's look, icons, dialog, tooltips, shortcuts and extra/undo. It leaves out
 widgets/list_keys, which moves along one list, where the map's arrow keys move in two directions.
+The palette needs none, since it's made of the browser's own radio buttons.
