@@ -30,6 +30,20 @@ as long as the rails join. Drive through every station to collect its passengers
   In one that's under about 315 high, the squares shrink below 40 pixels.
 - The arrow keys go around the map and Enter pulls. Press `?` for the other keys.
 
+### Undo
+
+Undo takes back each pull and each Start over, latest first, on every kind of map.
+
+- After Start over, it brings back the journey that was dropped, and says "Your journey is back."
+  The browser keeps that journey again, and Undo goes on through its pulls, one at a time.
+- A Start over that drops no pulls adds no step, and loses none.
+- Now you try, and Start over during Show me, drop the journey that Show me set aside, and Undo
+  brings that one back, if it had any pulls. It's the one that Back to my journey would have
+  returned to, so with two tabs on one map, it's the one that the browser kept.
+- Starting again after a win of your own, with help or without, leaves nothing to undo.
+- A journey that's still dropped is forgotten on a reload, on choosing Show me, and on leaving the
+  map, for another or for the workshop.
+
 ### Help
 
 Stars and bests are for wins without help.
@@ -41,6 +55,9 @@ Stars and bests are for wins without help.
   about your own journey, and not the replay's game.
 - Start over, Play it again and Now you try begin a journey that isn't helped. So does opening a map
   again after winning it, since a journey that's won isn't kept.
+- Undo never takes help away. A dropped journey comes back helped if it was helped, and also if the
+  journey that it replaces is. So a hint that's taken after Start over goes back with you, as it
+  does when a pull is taken back.
 - A helped win lights no stars, and leaves the map's best as it was. The map counts as finished:
   its stop is filled in, and an address that names no map goes past it.
 - Only watching Show me finishes nothing, and doesn't make the journey that it set aside helped.
