@@ -1,5 +1,4 @@
 // One attempt at a puzzle.
-import extra/undo { History }
 import ./grid { Cell, all_cells }
 import ./puzzle { Puzzle }
 import ./railway { Move, Railway }
@@ -52,15 +51,6 @@ pub fn Game.accept_help(edit self) {
   claim identical(self, Game { ..old self, is_helped: true })
 
   @is_helped = true
-}
-
-// The pull is taken back, but any help that came after it isn't.
-pub fn Game.undo(edit self, edit history: History<Game>) {
-  claim @is_helped == old @is_helped
-
-  is_helped = @is_helped
-  history.undo(edit self)
-  @is_helped = is_helped
 }
 
 // Whether it's just as a new game would be.

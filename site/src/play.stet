@@ -1,7 +1,5 @@
 // The game that's on the table, and what a player can do to it.
 import router
-import extra/undo { History }
-import ./game { Game }
 import ./grid { Cell }
 import ./inspector
 import ./motion { Motion }
@@ -10,6 +8,7 @@ import ./progress
 import ./scene { at_rest }
 import ./solver
 import ./stage
+import ./timeline { Timeline }
 import ./unfinished
 import ./words
 
@@ -17,8 +16,8 @@ const opening_news = "Choose a glowing tile to lay it before the engine."
 
 // `follow_address` swaps this for the map that the address names, before anything is painted.
 pub var outing = usual_outing()
-pub var game = Game(@outing.puzzle)
-var history = History<Game>.new()
+var timeline = Timeline(@outing.puzzle)
+pub live game = @timeline.game
 
 // The workshop has an address of its own, and puts the game away while it's open.
 pub var is_put_away = router.query("workshop") is not none
@@ -37,7 +36,7 @@ pub live shown = stage.frame else at_rest(@game.railway)
 pub live is_moving = stage.frame is not none or replay.running
 pub live is_stuck = not @is_moving and @game.is_stuck()
 pub live has_arrived = not @is_moving and @game.railway.is_complete()
-pub live can_undo = @history.can_undo()
+pub live can_undo = @timeline.can_undo()
 pub live can_start_over = not @game.is_fresh()
 pub live can_ask_for_hint = not @is_moving and not @game.railway.is_complete()
 pub live can_resume = @is_demonstration and unfinished.has(@outing.place)
@@ -89,11 +88,9 @@ task follow_address {
 pub fn resume() {
   interrupt()
   reset()
-  if unfinished.is_helped(@outing.place) { @game.accept_help() }
+  if unfinished.is_helped(@outing.place) { @timeline.accept_help() }
   for gap in unfinished.journey(@outing.place) {
-    before = copy @game
-    _ = @game.pull(gap) catch _ { break }
-    @history.record(before)
+    _ = @timeline.pull(gap) catch _ { break }
   }
 
   if @game.pulls() > 0 { @news = words.welcome_back(@game) }
@@ -124,7 +121,7 @@ pub action replay() {
   pull.stop()
   reset()
   @is_demonstration = true
-  @game.accept_help()
+  @timeline.accept_help()
   @news = "This is the recorded journey."
   for gap in copy @outing.puzzle.journey {
     await sleep(300ms)
@@ -136,12 +133,11 @@ pub action replay() {
 
 fn make_move(gap: Cell, is_replayed: Bool = false) {
   before = copy @game
-  move = @game.pull(gap) catch refusal {
+  move = @timeline.pull(gap) catch refusal {
     @news = words.explain(refusal, before.railway, gap)
     return
   }
 
-  @history.record(before)
   @hint = none
   @news = ""
   @is_demonstration = is_replayed
@@ -170,7 +166,7 @@ pub fn ask_for_hint() {
   @hint = journey?.first()
   @news = words.advise(journey, most_pulls)
   if @hint is not none {
-    @game.accept_help()
+    @timeline.accept_help()
     save()
   }
 }
@@ -183,7 +179,7 @@ pub fn stop_replay() {
 pub fn undo() {
   if not @can_undo { return }
   interrupt()
-  @game.undo(edit @history)
+  @timeline.undo()
   save()
   @news = "That pull is taken back."
 }
@@ -197,9 +193,8 @@ pub fn start_over() {
 fn reset() {
   stage.clear()
   @hint = none
-  @game = Game(@outing.puzzle)
+  @timeline = Timeline(@outing.puzzle)
   @is_demonstration = false
-  @history.clear()
   @news = opening_news
 }
 

@@ -1,0 +1,32 @@
+// A game, and the way that Undo goes back from it.
+import ./game { Game }
+import ./grid { Cell }
+import ./puzzle { Puzzle }
+import ./railway { Move }
+
+// `earlier` has the game as it was before each step, oldest first.
+pub type Timeline { pub readonly game: Game, earlier: List<Game> }
+
+pub fn Timeline.new(take puzzle: Puzzle) -> Timeline {
+  Timeline { game: Game(puzzle), earlier: [] }
+}
+
+pub fn Timeline.can_undo(self) -> Bool { not @earlier.is_empty() }
+
+pub fn Timeline.pull(edit self, gap: Cell) -> Move {
+  before = copy @game
+  move = @game.pull(gap)
+  @earlier.push(before)
+  move
+}
+
+pub fn Timeline.accept_help(edit self) { @game.accept_help() }
+
+// The step is taken back, but any help that came after it isn't.
+pub fn Timeline.undo(edit self) {
+  claim @game.is_helped == old @game.is_helped
+
+  var before = @earlier.pop() else return
+  if @game.is_helped { before.accept_help() }
+  @game = before
+}
