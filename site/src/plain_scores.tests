@@ -12,10 +12,12 @@ with test_tabs
 data Journey { pulls: List<Cell> = [], is_helped: Bool = false }
 
 // `replay` has the pulls of the replay's game, while that's on the table in place of `own`.
+// `dropped` has the journeys that Undo can bring back, oldest first.
 data Visit {
   tab: BrowserTab,
   puzzle: Puzzle,
   own: Journey = Journey {},
+  dropped: List<Journey> = [],
   replay: List<Cell>? = none,
   best: Int? = none,
   is_finished: Bool = false,
@@ -53,9 +55,10 @@ fn Visit.railway(self, journey: [Cell]) -> Plain {
 
 fn Visit.wins(self, journey: [Cell]) -> Bool { @railway(journey).waiting.is_empty() }
 
-// Whatever sets a journey aside is the end of one that's won.
+// Whatever sets a journey aside is the end of one that's won, and of any that were dropped.
 fn Visit.set_aside(edit self) {
   if @wins(@own.pulls) { @own = Journey {} }
+  @dropped = []
   @replay = none
 }
 
@@ -68,10 +71,16 @@ fn Visit.take_step(edit self, step: Step, edit rng: Rng) {
     }
     :undo => {
       @tab.press("z")
-      _ = if edit @replay is some(replayed) { replayed.pop() } else { @own.pulls.pop() }
+      if edit @replay is some(replayed) {
+        _ = replayed.pop()
+      } else if @own.pulls.pop() is none and @dropped.pop() is some(back) {
+        @own = Journey { pulls: back.pulls, is_helped: back.is_helped or @own.is_helped }
+      }
     }
     :start_over => {
       @tab.press("r")
+      if @replay is none and not @own.pulls.is_empty() { @dropped.push(@own) }
+      if @wins(@own.pulls) { @dropped = [] }
       @own = Journey {}
       @replay = none
     }
@@ -128,6 +137,7 @@ fn Visit.expect_shown(self) {
   expect says_helped(@tab) == @own.is_helped
   expect @tab.is_visible("Back to my journey") == @can_go_back()
   expect @tab.is_enabled("Start over") == (@replay is not none or @own != Journey {})
+  expect @tab.is_enabled("Undo") == (@on_table().size + @dropped.size > 0)
   expect best(@tab) == @best.map(count => "{count}")
   expect @tab.count(css("nav .finished")) == if @is_finished { 1 } else { 0 }
   expect @tab.count(css("nav .lit")) == (@best.map(count => @stars(count)) else 0)

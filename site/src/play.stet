@@ -179,14 +179,16 @@ pub fn stop_replay() {
 pub fn undo() {
   if not @can_undo { return }
   interrupt()
+  @news = if @game.pulls() == 0 { "Your journey is back." } else { "That pull is taken back." }
   @timeline.undo()
   save()
-  @news = "That pull is taken back."
 }
 
 pub fn start_over() {
   interrupt()
-  reset()
+  if @is_demonstration { reset() }
+  @timeline.start_over()
+  @news = opening_news
   save()
 }
 

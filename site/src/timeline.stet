@@ -4,7 +4,8 @@ import ./grid { Cell }
 import ./puzzle { Puzzle }
 import ./railway { Move }
 
-// `earlier` has the game as it was before each step, oldest first.
+// A step is a pull, or a Start over that drops some. `earlier` has the game as it was before each
+// step, oldest first.
 pub type Timeline { pub readonly game: Game, earlier: List<Game> }
 
 pub fn Timeline.new(take puzzle: Puzzle) -> Timeline {
@@ -22,9 +23,19 @@ pub fn Timeline.pull(edit self, gap: Cell) -> Move {
 
 pub fn Timeline.accept_help(edit self) { @game.accept_help() }
 
+pub fn Timeline.start_over(edit self) {
+  dropped = replace(edit @game, Game(@game.puzzle))
+  if dropped.railway.is_complete() {
+    @earlier.clear()
+  } else if dropped.pulls() > 0 {
+    @earlier.push(dropped)
+  }
+}
+
 // The step is taken back, but any help that came after it isn't.
 pub fn Timeline.undo(edit self) {
-  claim @game.is_helped == old @game.is_helped
+  claim @game.is_helped or not old @game.is_helped
+  claim if old @game.journey.size > 0 { @game.is_helped == old @game.is_helped }
 
   var before = @earlier.pop() else return
   if @game.is_helped { before.accept_help() }

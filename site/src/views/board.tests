@@ -37,8 +37,13 @@ test "every tile of every map is drawn as what it is, and every arrow the way th
 type Step = pull(Cell) | undo_midway(Cell) | undo | start_over
 
 // A game that's played on the page and by the plain rules at once. `earlier` is what Undo goes
-// back to.
-data Match { tab: BrowserTab, plain: Plain, earlier: List<Plain> = [] }
+// back to, and `dropped` has both as they were before each Start over.
+data Match {
+  tab: BrowserTab,
+  plain: Plain,
+  earlier: List<Plain> = [],
+  dropped: List<(Plain, List<Plain>)> = [],
+}
 
 test "the page shows what the plain rules say, through a wandering game and then a winning one" {
   set_time_limit(120s)
@@ -93,6 +98,24 @@ test "whatever interrupts a game, the player gets it back, with all that they co
   }
 
   while not game.earlier.is_empty() { game.make(:undo) }
+}
+
+test "on every kind of map, Undo shows each dropped journey just as it was" {
+  set_time_limit(120s)
+  place = each(Place.chapter(12), Place.uncharted(2), Place.homemade(round_a_bend()))
+  start = Outing(place).puzzle.start
+  var game = Match { tab: open_tab("/{place.address()}"), plain: plain_railway.from(start) }
+  var rng = random.new(5)
+  hurry(game.tab)
+  for _ in 0..3 {
+    for _ in 0..5 { game.make(any_step(game.plain, edit rng)) }
+    if game.plain.waiting.is_empty() { game.make(:undo) }
+    game.make(:start_over)
+  }
+
+  expect game.dropped.size >= 2
+  while game.earlier.size + game.dropped.size > 0 { game.make(:undo) }
+  expect game.tab.is_disabled("Undo")
 }
 
 fn Match.interrupt(edit self, interruption: Interruption) {
@@ -152,6 +175,8 @@ fn Match.make(edit self, step: Step) {
     :undo => @undo()
     :start_over => {
       @tab.press("r")
+      if not @earlier.is_empty() { @dropped.push((@plain, @earlier)) }
+      if @plain.waiting.is_empty() { @dropped = [] }
       while @earlier.pop() is some(before) { @plain = before }
     }
   }
@@ -169,7 +194,12 @@ fn Match.click(edit self, gap: Cell) {
 
 fn Match.undo(edit self) {
   @tab.press("z")
-  if @earlier.pop() is some(before) { @plain = before }
+  if @earlier.pop() is some(before) {
+    @plain = before
+  } else if @dropped.pop() is some((plain, earlier)) {
+    @plain = plain
+    @earlier = earlier
+  }
 }
 
 fn allowed(plain: Plain) -> List<Cell> {
