@@ -27,17 +27,24 @@ type Step = pull | hint | undo | start_over | reload | other_map | watch | stop_
 
 test "through any run of help and interruptions, only a win without help changes the score" {
   set_time_limit(120s)
-  seed = each(1..=8)
+  play_at_random(each(1..=8), Step.all)
+}
+
+test "through any run of Start overs and Undos, each journey comes back in turn with its help" {
+  set_time_limit(120s)
+  often: List<Step> = [:start_over, :start_over, :undo, :undo, :undo, :undo]
+  play_at_random(each(1..=6), often + often + [:hint, :hint, :stop_at_once, :go_back])
+}
+
+// Two steps in five are pulls, and the rest are drawn from `steps`.
+fn play_at_random(seed: Int, steps: [Step]) {
   number = 1 + seed % 2
   tab = open_tab("/?map={number}")
   hurry(tab)
   var visit = Visit { tab, puzzle: atlas.chapters[number - 1].puzzle() }
   var rng = random.new(seed)
   for _ in 0..50 {
-    visit.take_step(
-      if rng.below(5) < 2 { :pull } else { Step.all[rng.below(Step.all.size)] },
-      edit rng,
-    )
+    visit.take_step(if rng.below(5) < 2 { :pull } else { steps[rng.below(steps.size)] }, edit rng)
     visit.expect_shown()
   }
 }
@@ -79,7 +86,7 @@ fn Visit.take_step(edit self, step: Step, edit rng: Rng) {
     }
     :start_over => {
       @tab.press("r")
-      if @replay is none and not @own.pulls.is_empty() { @dropped.push(@own) }
+      if not @own.pulls.is_empty() { @dropped.push(@own) }
       if @wins(@own.pulls) { @dropped = [] }
       @own = Journey {}
       @replay = none

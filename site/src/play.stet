@@ -184,9 +184,9 @@ pub fn undo() {
   save()
 }
 
+// During the replay, it's the journey that was set aside that's dropped, and not the replay's game.
 pub fn start_over() {
-  interrupt()
-  if @is_demonstration { reset() }
+  if @is_demonstration { resume() } else { interrupt() }
   @timeline.start_over()
   @news = opening_news
   save()

@@ -155,3 +155,57 @@ test "each tab brings back its own journey, and the last to do so is kept" {
   expect tabs.map(tab => pulls(tab)) == ["2", "1"]
   expect pulls(open_tab("/?map=3")) == pulls(tabs[last])
 }
+
+test "starting over from Show me drops the journey that it set aside, as helped as that was" {
+  has_hint = each(false, true)
+  (time, button) = each((0s, "Start over"), (2s, "Start over"), (20s, "Now you try"))
+  tab = open_map(3)
+  pull(tab, "e3 g1")
+  if has_hint { tab.click("Hint") }
+  tab.click("Show me")
+  wait(time)
+  tab.click(button)
+  wait(5s)
+  expect pulls(tab) == "0" and not says_helped(tab) and pulls(open_tab("/?map=3")) == "0"
+  tab.click("Undo")
+  expect news(tab) == is_back and pulls(tab) == "2" and says_helped(tab) == has_hint
+  expect pulls(open_tab("/?map=3")) == "2"
+  tab.click("Undo")
+  pull(tab, "b6 e6")
+  expect is_helped_win(tab, 3) == has_hint and (best(tab) is none) == has_hint
+}
+
+test "Now you try leaves nothing to undo unless Show me set aside some pulls" {
+  tab = open_map(1)
+  pull(tab, each("", "c2 e5"))
+  tab.click("Show me")
+  wait(20s)
+  tab.click("Now you try")
+  expect has_nothing_to_undo(tab)
+}
+
+test "choosing Show me forgets a journey that's still dropped" {
+  tab = open_map(3)
+  pull(tab, "e3 b6")
+  tab.click("Start over")
+  pull(tab, "g1")
+  tab.click("Show me")
+  expect has_nothing_to_undo(tab)
+  for button in each("Back to my journey", "Start over,Undo").split(',') { tab.click(button) }
+  expect pulls(tab) == "1"
+  tab.click("Undo")
+  expect has_nothing_to_undo(tab)
+}
+
+test "a game that's taken over from Show me is the one that Start over drops" {
+  tab = open_map(3)
+  pull(tab, "e3 b6")
+  tab.click("Show me")
+  tab.click("Stop")
+  pull(tab, "g1")
+  tab.click("Start over")
+  tab.click("Undo")
+  expect pulls(tab) == "1" and says_helped(tab)
+  tab.click("Undo")
+  expect has_nothing_to_undo(tab)
+}
