@@ -209,3 +209,9 @@ test "a game that's taken over from Show me is the one that Start over drops" {
   tab.click("Undo")
   expect has_nothing_to_undo(tab)
 }
+
+test "How to play says that Undo takes back Start over" {
+  tab = open_tab("/")
+  tab.click("How to play")
+  expect tab.has_text(css("dialog"), "Undo takes back a pull, or a Start over")
+}

@@ -30,6 +30,12 @@ pub view Help(on.close) {
       </Rule>
     </ol>
     <p>
+      <strong>"Change your mind."</strong>
+      " Undo takes back a pull, or a Start over, which brings back the journey that you dropped. A "
+      "dropped journey is forgotten if you reload, leave the map, choose Show me, or start again "
+      "after a win."
+    </p>
+    <p>
       <strong>"Help costs the stars."</strong>
       " If Hint marks a tile, or you take over from Show me, a win finishes the map but earns no "
       "stars and no best. Undo doesn't take help back. Start over to try on your own."
