@@ -1,5 +1,6 @@
 // Undo, as it goes back through Start over.
 import test_tabs { BrowserTab, css, open_tab, wait }
+import ./atlas
 import ./player { best, hurry, is_helped_win, news, pull, pulls, says_helped, square, stop_label }
 
 with test_tabs
@@ -208,6 +209,24 @@ test "a game that's taken over from Show me is the one that Start over drops" {
   expect pulls(tab) == "1" and says_helped(tab)
   tab.click("Undo")
   expect has_nothing_to_undo(tab)
+}
+
+test "Undo goes back through more than a thousand Start overs" {
+  puzzle = atlas.chapters[11].puzzle()
+  var timeline = Timeline(puzzle)
+  for round in 0..1001 {
+    for gap in puzzle.journey[..1 + round % 3] { _ = timeline.pull(gap) }
+    timeline.start_over()
+  }
+
+  for round in reverse 0..1001 {
+    for count in reverse 0..=1 + round % 3 {
+      timeline.undo()
+      expect timeline.game.journey == puzzle.journey[..count]
+    }
+  }
+
+  expect not timeline.can_undo()
 }
 
 test "How to play says that Undo takes back Start over" {
