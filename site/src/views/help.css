@@ -4,3 +4,4 @@ ol { display: grid; gap: 1rem; padding: 0; list-style: none }
 li { display: flex; align-items: start; gap: 1rem; margin: 0 }
 svg { flex: none; width: min(7.5rem, 22vw); margin-top: 0.2rem }
 p { margin: 0; font-size: 0.95rem; line-height: 1.45 }
+p + p { margin-top: 0.5rem }

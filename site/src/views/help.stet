@@ -31,9 +31,8 @@ pub view Help(on.close) {
     </ol>
     <p>
       <strong>"Change your mind."</strong>
-      " Undo takes back a pull, or a Start over, which brings back the journey that you dropped. A "
-      "dropped journey is forgotten if you reload, leave the map, choose Show me, or start again "
-      "after a win."
+      " Undo takes back a pull, or a Start over. A journey that you dropped is forgotten if you "
+      "reload, leave the map or choose Show me."
     </p>
     <p>
       <strong>"Help costs the stars."</strong>
