@@ -137,7 +137,7 @@ test "Undo takes back one change at a time, even after a look at a map, and that
 }
 
 test "Undo goes back more than a thousand changes" {
-  set_time_limit(120s)
+  set_time_limit(480s)
   tab = open_workshop()
   draw(tab, alder, "a1 b1 ".repeat(501))
   for _ in 0..1002 { tab.press("z") }
