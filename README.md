@@ -137,7 +137,11 @@ These hold for every map and every pull:
 | Working out a pull always ends, and never panics. | `Railway.pull` |
 | A game begins at its map's start. A pull in it does just what the rules above say, and counts as one. It's stuck just when someone is waiting and no pull is allowed. | `Game.new`, `Game.pull`, `Game.is_stuck` |
 | The same pulls from the start give the very same map and train, with help or without. | `Game` |
-| A new game isn't helped. Taking help marks it, and changes nothing else. No pull or undo changes whether it's helped, and nothing that's done to a game takes its help away. | `Game`, `Game.new`, `Game.accept_help`, `Game.pull`, `Game.undo` |
+| A new game isn't helped. Taking help marks it, and changes nothing else. Making a pull or taking one back never changes whether it's helped, and neither a pull, a hint nor Undo ever takes help away. | `Game`, `Game.new`, `Game.accept_help`, `Game.pull`, `Timeline`, `Timeline.undo` |
+| Start over begins a new game. After a win it leaves nothing to undo. Otherwise it loses no step, and adds one just when it drops some pulls. | `Timeline.start_over` |
+| Undo takes back the latest step, and no other. While there are pulls, that's the last of them. A dropped journey comes back helped just when it was, or the one that it replaces is. | `Timeline.pull`, `Timeline.undo` |
+| If a journey has pulls and isn't won, Start over and then Undo leave its map, train, passengers, pulls and help just as they were, along with all that could be undone. | `undo_takes_back_start_over` |
+| Every game that Undo can bring back is on the same map as the one that it replaces. | `Timeline` |
 | A game gives a score just when everyone is aboard, and that's its count of pulls and whether it was helped. The function that saves a best takes only such a score. | `Game.win` |
 | Recording a helped win changes no best, and notes the map as won with help. Any other win becomes the map's best, unless a real one is better. Other maps keep theirs. | `Progress.record` |
 | A saved count is a real best just when it's no less than the par that it's compared with. | `Progress.real_best` |
@@ -162,9 +166,9 @@ The proofs stop here:
   through the browser's address bar, or say which design Play it and Edit a copy use.
 - The last row rests on Stet's experimental model of a page, and doesn't cover the style sheets'
   own animations. Nothing else about the page is proved, such as which square a click pulls, which
-  limit Hint gives its search, which game Undo brings back, or which map and par a score is saved
-  under. That Hint and Show me mark a game as helped, and that only a fresh start swaps a helped
-  journey for one that isn't, are only tested.
+  limit Hint gives its search, or which map and par a score is saved under. That Hint and Show me
+  mark a game as helped, and that its help outlasts a reload, another map and Show me, are only
+  tested. So are when the page forgets a dropped journey, and which one it drops during Show me.
 
 ### What's checked as it runs
 
@@ -192,9 +196,11 @@ that no `Puzzle` can be made without one.
 - That the page shows what the rules did. It's played beside the plain version on all twelve maps,
   and its tiles, cars, padlocks and ticket are compared after each pull, refusal and undo.
 - That an unfinished journey is saved, and comes back after a reload, another map or the replay.
+- That a journey that Undo brings back is shown as it was on each kind of map, and is saved again.
+  That one that's still dropped is forgotten on a reload, on leaving the map and on Show me.
 - That help is marked, shown and brought back, and that only a win without it changes the stars or
-  the best. The page is played beside a plain version of those rules, through hints, undos, replays,
-  reloads and other maps.
+  the best. The page is played beside a plain version of those rules, through hints, undos, Start
+  overs, replays, reloads and other maps.
 - That no map shows a best that's below its par.
 - That play needs no scrolling on a sideways phone, in 31 windows from 568 by 320 to 956 by 440.
 - The rest of the page: the pictures, the preview, the animation, the reasons for refusals, hints,
@@ -211,13 +217,14 @@ It's all in site/src.
 
 | Part | Files |
 |-|-|
-| The rules | grid, tile, landscape, train, railway, puzzle, game |
+| The rules | grid, tile, landscape, train, railway, puzzle, game, timeline (what Undo goes back through) |
 | The maps | atlas (the twelve), sketch (their notation), surveyor (new ones), solver, outing |
 | Homemade maps | design, inspector (its checks), link (its address) |
 | What's shown and said, as plain functions | scene, motion, words |
 | The page's state | play, workshop, stage, progress, unfinished, sound |
 | The views | app, commands, and views/ |
 
-The page uses Stet's look, icons, dialog, tooltips, shortcuts and extra/undo. It leaves out
-widgets/list_keys, which moves along one list, where the map's arrow keys move in two directions.
-The palette needs none, since it's made of the browser's own radio buttons.
+The page uses Stet's look, icons, dialog, tooltips, shortcuts and, in the workshop, extra/undo. A
+game's Undo keeps a plain list instead, since a claim can't say what extra/undo's history holds. The
+page also leaves out widgets/list_keys, which moves along one list, where the map's arrow keys move
+in two directions. The palette needs none, since it's made of the browser's own radio buttons.
