@@ -122,7 +122,8 @@ A draft that passes opens as a **homemade** map.
 
 ### What's proved
 
-These hold for every map and every pull:
+These hold for every map and every pull. All but the last are about the game's rules, and not the
+page that shows and saves them, which is only tested.
 
 | Rule | Claimed on |
 |-|-|
@@ -132,24 +133,24 @@ These hold for every map and every pull:
 | The train always stands on one unbroken line of rails, and goes forward only across rails that join. | `Railway`, `Railway.pull`, `Car.next` |
 | The train runs until the rails end, everyone is aboard or it has made a lap, and no further. | `Railway.pull` |
 | Only loose track is pulled, and it ends up before the engine. Water, bridges and stations are never dug up. | `Railway.pull` |
-| A pull is allowed just when someone is waiting, the tile is loose track that would join, its row is free of the train, and the engine faces a square with nothing in the way but ground or loose track. One that's refused changes nothing. | `Railway.refusal`, `Railway.pull` |
+| A pull is allowed just when someone is waiting, the tile is loose track that would join, its row is free of the train, and the square before the engine has only ground or loose track once the row has slid. One that's refused changes nothing. | `Railway.refusal`, `Railway.pull` |
 | No station is on a map twice. Someone waits at each one to begin with, and nowhere else. They board when the engine comes to their station, and not otherwise. | `Railway.of`, `Railway`, `Railway.pull` |
 | Working out a pull always ends, and never panics. | `Railway.pull` |
 | A game begins at its map's start. A pull in it does just what the rules above say, and counts as one. It's stuck just when someone is waiting and no pull is allowed. | `Game.new`, `Game.pull`, `Game.is_stuck` |
 | The same pulls from the start give the very same map and train, with help or without. | `Game` |
 | A new game isn't helped. Taking help marks it, and changes nothing else. Making a pull or taking one back never changes whether it's helped, and neither a pull, a hint nor Undo ever takes help away. | `Game`, `Game.new`, `Game.accept_help`, `Game.pull`, `Timeline`, `Timeline.undo` |
-| Start over begins a new game. After a win it leaves nothing to undo. Otherwise it loses no step, and adds one just when it drops some pulls. | `Timeline.start_over` |
+| Start over begins a new game. After a win of your own, it leaves nothing to undo. Otherwise Undo keeps all its steps, and gains one just when some pulls are dropped. | `Timeline.start_over` |
 | Undo takes back the latest step, and no other. While there are pulls, that's the last of them. A dropped journey comes back helped just when it was, or the one that it replaces is. | `Timeline.pull`, `Timeline.undo` |
 | If a journey has pulls and isn't won, Start over and then Undo leave its map, train, passengers, pulls and help just as they were, along with all that could be undone. | `undo_takes_back_start_over` |
-| Every game that Undo can bring back is on the same map as the one that it replaces. | `Timeline` |
-| A game gives a score just when everyone is aboard, and that's its count of pulls and whether it was helped. The function that saves a best takes only such a score. | `Game.win` |
-| Recording a helped win changes no best, and notes the map as won with help. Any other win becomes the map's best, unless a real one is better. Other maps keep theirs. | `Progress.record` |
-| A saved count is a real best just when it's no less than the par that it's compared with. | `Progress.real_best` |
-| Keeping an unfinished game keeps its pulls and whether it's helped, and leaves other maps' alone. Nothing is kept of one that's won, or that has neither pulls nor help. | `Unfinished.keep` |
-| The search behind Hint gives a journey that wins, and no shorter one does. If it gives none, there's none within its limit. The same goes for a search that may give up, whenever it doesn't. | `shortest_journey`, `search` |
+| Undo never brings a journey from one map onto another. | `Timeline` |
+| A game has a score just when everyone is aboard: its count of pulls, and whether it was helped. Only such a score can be recorded as a best. | `Game.win` |
+| Recording a helped win changes no best, and notes the map as won with help. Any other win becomes the map's best, unless its best is better already. Other maps keep theirs. | `Progress.record` |
+| A saved best counts just when it isn't below par. | `Progress.real_best` |
+| Saving a journey keeps its pulls and its help, in place of whatever any tab had saved for that map. Saving one that's won, or has neither pulls nor help, erases what was there. Other maps keep theirs. | `Unfinished.keep` |
+| Unless it gives up, the search behind Hint finds a shortest way to win. It finds none only if there's none within the number of pulls that it was asked to try. | `shortest_journey`, `search` |
 | An uncharted map has a par of five or six, which can't be beaten. | `survey` |
-| A homemade map that's opened has a complete journey, and its par is the fewest pulls. It starts with just the tiles, arrows, train and name of its design. It's a `Puzzle` like any other, so all the rules above hold on it. | `Outing`, `Puzzle` |
-| A design is refused for its station, its train or its rails just when that's the first check that it fails. It's said to have no way to win only if there's none within 8 pulls, and none passes with a par above 8. | `inspect`, `start_of` |
+| A homemade map that's opened has a complete journey, and its par is the fewest pulls. It starts with just the tiles, arrows, train and name of its design. All the rules above hold on it. | `Outing`, `Puzzle` |
+| A design gets one of Play it's first three refusals just when that's the first check that it fails. It's said to have no way to win only if there's none within 8 pulls, and none passes with a par above 8. | `inspect`, `start_of` |
 | The text that's written for a design's address reads back as exactly that design: its tiles, arrows, train and name. A name changes for play only if it's blank. | `reads_back`, `Design.named` |
 | A design has no station twice. Putting down a tile changes that square alone, apart from the meadow that a moved station leaves. Turning an arrow changes that row alone. | `Design`, `Design.put`, `Design.turn` |
 | A count of pulls is worth the stars that are listed above. | `stars_for` |
@@ -158,17 +159,22 @@ These hold for every map and every pull:
 
 The proofs stop here:
 
-- Apart from that of `Railway.pull`, they're about calls that return, and they all assume that memory
-  doesn't run out. The search for an uncharted map isn't proved to end, but every seed has been tried.
-- They take as given which sides each shape of rail joins, and don't say which reason a
-  refusal gives.
-- They don't say when a search gives up, or that it's quick. Nor do they follow a design's text
-  through the browser's address bar, or say which design Play it and Edit a copy use.
-- The last row rests on Stet's experimental model of a page, and doesn't cover the style sheets'
-  own animations. Nothing else about the page is proved, such as which square a click pulls, which
-  limit Hint gives its search, or which map and par a score is saved under. That Hint and Show me
-  mark a game as helped, and that its help outlasts a reload, another map and Show me, are only
-  tested. So are when the page forgets a dropped journey, and which one it drops during Show me.
+- **Saving.** They don't say when the page saves, or which map and par it uses for a journey or a
+  best. So it isn't proved that your journey is still there when you come back, or that another tab
+  leaves it alone.
+- **Help and Undo.** It's only tested that Hint and Show me mark a game as helped, that help outlasts
+  a reload, another map and Show me, and that a helped win lights no stars. So is when the page
+  forgets a dropped journey, and which one it drops during Show me.
+- **The rest of the page.** They don't say which square a click pulls, how far Hint looks, which
+  design Play it and Edit a copy use, or that a link gets through the address bar unchanged. The
+  table's last row rests on Stet's experimental model of a page, and leaves out the style sheets' own
+  animations.
+- **Searches.** They don't say that a search is quick, or when it gives up. So a homemade map that
+  can be won may still be refused for having too many ways to try.
+- **Ending.** Only a pull is proved to end without a panic, and every proof assumes that memory
+  doesn't run out. Making an uncharted map isn't proved to end, but every seed has been tried.
+- **Rails and refusals.** They take as given which sides each shape of rail joins, and don't say
+  which reason is given for refusing a pull.
 
 ### What's checked as it runs
 
