@@ -74,6 +74,7 @@ class Tab:
              "--window-size=1280,900", f"--user-data-dir={self.profile}"],
             stdin=subprocess.PIPE, stdout=subprocess.PIPE)
         self.unread = b""
+        self.has_navigated = False
         self.session = {}
         target = self.send("Target.createTarget", url="about:blank")
         self.session = self.send("Target.attachToTarget", flatten=True, **target)
@@ -100,8 +101,11 @@ class Tab:
             more = self.browser.stdout.read1()
             assert more, "Chromium has gone"
             self.unread += more
-        message, self.unread = self.unread.split(b"\0", 1)
-        return json.loads(message)
+        text, self.unread = self.unread.split(b"\0", 1)
+        message = json.loads(text)
+        if message.get("method") in ["Page.frameNavigated", "Page.navigatedWithinDocument"]:
+            self.has_navigated = True
+        return message
 
     def run(self, script):
         reply = self.send("Runtime.evaluate", expression=script, awaitPromise=True)
@@ -114,16 +118,46 @@ class Tab:
             assert time.monotonic() < deadline, f"{selector} never appeared"
             time.sleep(0.05)
 
-    def visit(self, address):
-        self.run("document.body?.remove()")  # So that the last page's tiles don't end the wait.
-        self.send("Page.navigate", url=f"http://127.0.0.1:{self.server.server_port}{address}")
+    def settle(self):
+        self.run("new Promise(done => requestAnimationFrame(() => requestAnimationFrame(done)))")
+
+    def navigate(self, method, **params):
+        self.has_navigated = False
+        self.send(method, **params)
+        while not self.has_navigated:
+            self.receive()
         self.wait_for(".tile")
+        self.settle()
+
+    def visit(self, address):
+        self.navigate("Page.navigate", url=f"http://127.0.0.1:{self.server.server_port}{address}")
+
+    def reload(self):
+        self.navigate("Page.reload")
+
+    def go(self, steps):
+        """Goes that far forward in the tab's history, or back if it's negative."""
+        history = self.send("Page.getNavigationHistory")
+        entry = history["entries"][history["currentIndex"] + steps]
+        self.navigate("Page.navigateToHistoryEntry", entryId=entry["id"])
 
     def click(self, selector):
         box = f"document.querySelector({selector!r}).getBoundingClientRect()"
         x, y = self.run(f"{box}.x + {box}.width / 2"), self.run(f"{box}.y + {box}.height / 2")
         for kind in ["mousePressed", "mouseReleased"]:
             self.send("Input.dispatchMouseEvent", type=kind, x=x, y=y, button="left", clickCount=1)
+
+    def choose(self, selector):
+        self.click(selector)
+        self.settle()
+
+    def choose_map(self, number):
+        self.choose(f"nav a[href='?map={number}']")
+
+    def pull(self, names):
+        """Pulls each of the squares, such as "c2 e5". Motion has to be reduced."""
+        for column, row in names.split():
+            self.choose(f"#square-{(int(row) - 1) * 7 + 'abcdefg'.index(column)}")
 
     def press(self, key):
         for kind in ["keyDown", "keyUp"]:
@@ -214,6 +248,56 @@ class BuiltSite(unittest.TestCase):
         heard = list(dict.fromkeys(json.loads(self.tab.run("JSON.stringify(pitches)"))))
         self.assertEqual([pitch for pitch in heard if pitch in first_pitches.values()],
                          list(first_pitches.values()))
+
+
+class BackAndForward(unittest.TestCase):
+    """Chromium keeps a page that's been left, and shows it again without loading it."""
+
+    def setUp(self):
+        self.tab = Tab()
+        self.addCleanup(self.tab.close)
+        self.tab.set_media({"prefers-reduced-motion": "reduce"})
+
+    def begin_and_load_again(self, number, pulls):
+        self.tab.visit(f"/?map={number}")
+        self.tab.pull(pulls)
+        self.tab.run("var isFirstPage = true")
+        self.tab.visit("/?map=2")
+        self.tab.choose_map(number)
+
+    def back_to_the_first_page(self):
+        self.tab.go(-1)
+        self.tab.go(-1)
+        self.assertTrue(self.tab.run("window.isFirstPage"), "the page wasn't kept")
+
+    def test_back_shows_the_later_journey_and_it_goes_on(self):
+        self.begin_and_load_again(12, "d4")
+        self.tab.pull("a1 d4 a2 d5")
+        self.back_to_the_first_page()
+        self.assertEqual(self.tab.text("#pulls"), "5")
+        self.assertEqual(self.tab.text(".news"), "The train is where you left it.")
+        self.tab.pull("g5")
+        self.tab.reload()
+        self.assertEqual(self.tab.text("#pulls"), "6")
+
+    def test_back_shows_the_help_that_was_taken_later(self):
+        self.begin_and_load_again(3, "e3")
+        self.tab.press("h")
+        self.back_to_the_first_page()
+        self.assertEqual(self.tab.text("#pulls"), "1")
+        self.assertEqual(self.tab.text(".stamp"), "With help: no stars")
+        self.tab.pull("b6 e6")
+        self.assertEqual(self.tab.text(".verdict"),
+                         "3 pulls, with help. Play it again on your own for stars.")
+        self.assertIsNone(self.tab.text("#best"))
+
+    def test_back_shows_a_new_game_if_the_journey_was_won_later(self):
+        self.begin_and_load_again(3, "e3")
+        self.tab.pull("b6 e6")
+        self.back_to_the_first_page()
+        self.assertEqual(self.tab.text("#pulls"), "0")
+        self.assertEqual(self.tab.text(".controls :disabled"), "Undo")
+        self.assertEqual(self.tab.text("#best"), "3")
 
 
 if __name__ == "__main__":
