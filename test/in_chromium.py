@@ -5,6 +5,7 @@ import http.server
 import itertools
 import json
 import os
+import random
 import shutil
 import subprocess
 import tempfile
@@ -51,6 +52,9 @@ LOCKED_CLIPBOARD = """
 def homemade(marks):
     """The address of a map called "A", whose marks are explained in site/src/link.stet."""
     return "/?homemade=41-" + marks.replace(" ", "")
+
+
+LITTLE_MAP = homemade("mmHmmmm mmmmmmm HHmmAmm mmmmmmm mmmmHmm mmmmmmm WWWWWW b3E1")
 
 
 class QuietHandler(http.server.SimpleHTTPRequestHandler):
@@ -135,11 +139,13 @@ class Tab:
     def reload(self):
         self.navigate("Page.reload")
 
-    def go(self, steps):
-        """Goes that far forward in the tab's history, or back if it's negative."""
+    def history(self):
+        """The tab's entries, by how far forward each one is. Those for Back are negative."""
         history = self.send("Page.getNavigationHistory")
-        entry = history["entries"][history["currentIndex"] + steps]
-        self.navigate("Page.navigateToHistoryEntry", entryId=entry["id"])
+        return dict(enumerate(history["entries"], start=-history["currentIndex"]))
+
+    def go(self, steps):
+        self.navigate("Page.navigateToHistoryEntry", entryId=self.history()[steps]["id"])
 
     def click(self, selector):
         box = f"document.querySelector({selector!r}).getBoundingClientRect()"
@@ -165,6 +171,10 @@ class Tab:
 
     def text(self, selector):
         return self.run(f"document.querySelector({selector!r})?.textContent")
+
+    def read_each(self, selector, name):
+        listed = f"[...document.querySelectorAll({selector!r})].map(element => element.{name})"
+        return json.loads(self.run(f"JSON.stringify({listed})"))
 
     def set_media(self, features):
         listed = [{"name": name, "value": value} for name, value in features.items()]
@@ -205,7 +215,7 @@ class BuiltSite(unittest.TestCase):
         self.assertTrue(self.tab.picture() == previewed, "the old straight can be seen")
 
     def test_a_link_that_cannot_be_copied_is_shown_and_selected(self):
-        self.tab.visit(homemade("mmHmmmm mmmmmmm HHmmAmm mmmmmmm mmmmHmm mmmmmmm WWWWWW b3E1"))
+        self.tab.visit(LITTLE_MAP)
         self.tab.run(LOCKED_CLIPBOARD)
         self.tab.click(".map-tools button + button")
         self.tab.wait_for(".map-tools input:focus")
@@ -298,6 +308,59 @@ class BackAndForward(unittest.TestCase):
         self.assertEqual(self.tab.text("#pulls"), "0")
         self.assertEqual(self.tab.text(".controls :disabled"), "Undo")
         self.assertEqual(self.tab.text("#best"), "3")
+
+    def test_however_a_map_is_left_and_come_back_to_its_journey_is_as_it_was(self):
+        tab, rng = self.tab, random.Random(1)
+        addresses = ["/?map=3", "/?map=12", "/?uncharted=1", LITTLE_MAP]
+        fresh = {}
+        for address in addresses:
+            tab.visit(address)
+            fresh[address] = self.journey()
+
+        left, kept_pages_shown = dict(fresh), 0
+        for step in range(120):
+            tab.run("var wasKept = false; onpageshow = event => wasKept = event.persisted")
+            self.leave_at_random(rng, addresses)
+            kept_pages_shown += tab.run("window.wasKept == true")
+            address = "/" + tab.run("location.search")
+            if address == "/?workshop":
+                continue
+
+            self.assertEqual(self.journey(), left[address], f"step {step}, at {address}")
+            self.play_at_random(rng)
+            left[address] = fresh[address] if tab.text(".arrival") else self.journey()
+            if rng.random() < 0.2:
+                tab.choose(".controls button:nth-child(4)")  # The map is left during Show me.
+
+        self.assertGreater(kept_pages_shown, 10)
+
+    def journey(self):
+        tab = self.tab
+        return tab.text("#pulls"), tab.text(".stamp"), tab.read_each(".square", "ariaLabel")
+
+    def play_at_random(self, rng):
+        for _ in range(2):
+            squares = self.tab.read_each(".square.open", "id")
+            if squares and rng.random() < 0.7:
+                self.tab.choose("#" + rng.choice(squares))
+            else:
+                self.tab.press(rng.choice("hzzr"))
+
+    def leave_at_random(self, rng, addresses):
+        tab, history = self.tab, self.tab.history()
+        elsewhere = [steps for steps, entry in history.items()
+                     if abs(steps) <= 3 and entry["url"] not in [history[0]["url"], "about:blank"]]
+        match rng.choice(["load", "load", "stop", "workshop", "reload"] + ["history"] * 5):
+            case "load":
+                tab.visit(rng.choice(addresses))
+            case "stop":
+                tab.choose_map(12 if history[0]["url"].endswith("?map=3") else 3)
+            case "workshop":
+                tab.choose(".make")
+            case "history" if elsewhere:
+                tab.go(rng.choice(elsewhere))
+            case _:
+                tab.reload()
 
 
 if __name__ == "__main__":
