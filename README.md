@@ -24,6 +24,8 @@ as long as the rails join. Drive through every station to collect its passengers
   it aside, and **Back to my journey** returns to it, unless you've started over or made a pull in
   the replay's game. If two tabs play one map, each has its own journey. The one that last moved
   or took a hint is kept, with its help if it had any.
+- When Back or Forward returns to a map, it shows the journey that the browser keeps for it, with
+  its help, as a reload would.
 - A double click is one pull.
 - On a phone held sideways, the buttons, the news and the count of pulls are beside the map, so play
   needs no scrolling. That layout is for windows from 560 to 960 pixels wide, and up to 480 high.
@@ -202,6 +204,9 @@ that no `Puzzle` can be made without one.
 - That the page shows what the rules did. It's played beside the plain version on all twelve maps,
   and its tiles, cars, padlocks and ticket are compared after each pull, refusal and undo.
 - That an unfinished journey is saved, and comes back after a reload, another map or the replay.
+- That in one tab, each kind of map comes back as it was left, through a random run of typed
+  addresses, stops, the workshop, reloads, Back and Forward. That's in test/in_chromium.py, since a
+  page test's Back never shows a page that the browser has kept.
 - That a journey that Undo brings back is shown as it was on each kind of map, and is saved again.
   That one that's still dropped is forgotten on a reload, on leaving the map and on Show me.
 - That help is marked, shown and brought back, and that only a win without it changes the stars or

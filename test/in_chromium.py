@@ -48,6 +48,10 @@ LOCKED_CLIPBOARD = """
   document.execCommand = () => false
 """
 
+FULL_STORAGE = """
+  Storage.prototype.setItem = () => { throw new DOMException("", "QuotaExceededError") }
+"""
+
 
 def homemade(marks):
     """The address of a map called "A", whose marks are explained in site/src/link.stet."""
@@ -308,6 +312,15 @@ class BackAndForward(unittest.TestCase):
         self.assertEqual(self.tab.text("#pulls"), "0")
         self.assertEqual(self.tab.text(".controls :disabled"), "Undo")
         self.assertEqual(self.tab.text("#best"), "3")
+
+    def test_back_keeps_a_journey_that_could_not_be_written(self):
+        self.tab.visit("/?map=3")
+        self.tab.run(FULL_STORAGE)
+        self.tab.pull("e3")
+        self.tab.visit("/?map=2")
+        self.tab.go(-1)
+        self.assertEqual(self.tab.run("localStorage.getItem('borrowed-track.unfinished')"), None)
+        self.assertEqual(self.tab.text("#pulls"), "1")
 
     def test_however_a_map_is_left_and_come_back_to_its_journey_is_as_it_was(self):
         tab, rng = self.tab, random.Random(1)

@@ -60,7 +60,15 @@ fn named_outing() -> Outing? {
   Outing(place) catch _ { none }
 }
 
-task resume_on_loading { resume() }
+// Back and Forward may show this very page again, without loading it. The tab may have played on in
+// another page meanwhile, so each showing begins from what's saved.
+task resume_on_showing {
+  loop {
+    resume()
+    await Window.wait_for(["pagehide"])
+    await Window.wait_for(["pageshow"])
+  }
+}
 
 task follow_address {
   restart on router.url
