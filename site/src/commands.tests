@@ -1,5 +1,5 @@
-import test_tabs { open_tab }
-import ./player { hurry, news, pull, pulls }
+import test_tabs { BrowserTab, css, open_tab }
+import ./player { hurry, news, pull, pulls, square }
 
 with test_tabs
 
@@ -10,4 +10,59 @@ test "the keys in a tab with no pulls leave another tab's journey alone" {
   for key in ["r", "z"] { tabs[1].press(key) }
   tabs[0].reload()
   expect pulls(tabs[0]) == "5" and news(tabs[0]) == "The train is where you left it."
+}
+
+// A new key has to be given a row here, and the test below then tries it.
+table button_for(order: Order) -> Str? {
+  :undo       => "Undo"
+  :start_over => "Start over"
+  :hint       => "Hint"
+  :help       => "How to play"
+  :focus_map  => none
+}
+
+type Situation = opening | refused | undone | dropped | helped | moving | won | replay | workshop
+
+fn play_up_to(tab: BrowserTab, situation: Situation) {
+  match situation {
+    :opening => {}
+    :refused => pull(tab, "a1")
+    :undone | :dropped => {
+      pull(tab, "e3")
+      tab.click(if situation == :undone { "Undo" } else { "Start over" })
+    }
+    :helped => tab.click("Hint")
+    :moving => tab.click(square("e3"))
+    :won => pull(tab, "e3 b6 e6")
+    :replay => tab.click("Show me")
+    :workshop => tab.click("Make a map")
+  }
+}
+
+// All that the tab shows, and all that its browser keeps.
+fn everything(tab: BrowserTab) -> (Text, List<(Text, Text?)>) {
+  (tab.screen(), tab.stored_keys(:local).map(key => (copy key, tab.stored(:local, key))))
+}
+
+test "a key whose button is disabled, or isn't there, changes nothing in its own tab or another" {
+  tab = open_tab("/?map=3")
+  hurry(tab)
+  play_up_to(tab, each(Situation.all))
+  tab.click(css("h1"))  // Any key would open the tooltip of a button that had the focus.
+  other = open_tab("/?map=3")
+  other.set_frame_rate(4)
+  other.click(square("g1"))
+  expect pulls(other) != "0"
+
+  var keys_tried = 0
+  for command in commands {
+    button = button_for(command.id) else continue
+    if tab.is_visible(button) and tab.is_enabled(button) { continue }
+    before = (everything(tab), everything(other))
+    tab.press(command.keys.replace("mod", "ctrl"))
+    expect (everything(tab), everything(other)) == before
+    keys_tried += 1
+  }
+
+  expect keys_tried > 0
 }
