@@ -30,7 +30,8 @@ as long as the rails join. Drive through every station to collect its passengers
 - On a phone held sideways, the buttons, the news and the count of pulls are beside the map, so play
   needs no scrolling. That layout is for windows from 560 to 960 pixels wide, and up to 480 high.
   In one that's under about 315 high, the squares shrink below 40 pixels.
-- The arrow keys go around the map and Enter pulls. Press `?` for the other keys.
+- The arrow keys go around the map and Enter pulls. Press `?` for the other keys. A key does nothing
+  while its button is disabled.
 
 ### Undo
 
@@ -212,6 +213,8 @@ that no `Puzzle` can be made without one.
 - That help is marked, shown and brought back, and that only a win without it changes the stars or
   the best. The page is played beside a plain version of those rules, through hints, undos, Start
   overs, replays, reloads and other maps.
+- That a key whose button is disabled changes nothing that's shown or saved, in its own tab or
+  another.
 - That no map shows a best that's below its par.
 - That play needs no scrolling on a sideways phone, in 31 windows from 568 by 320 to 956 by 440.
 - The rest of the page: the pictures, the preview, the animation, the reasons for refusals, hints,

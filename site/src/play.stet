@@ -194,6 +194,7 @@ pub fn undo() {
 
 // During the replay, it's the journey that was set aside that's dropped, and not the replay's game.
 pub fn start_over() {
+  if not @can_start_over { return }
   if @is_demonstration { resume() } else { interrupt() }
   @timeline.start_over()
   @news = opening_news
