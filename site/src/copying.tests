@@ -1,5 +1,9 @@
 // The question that Edit a copy asks before it replaces a draft.
+import json
 import test_tabs { BrowserTab, css, open_tab }
+import ./design { Design, copy_of_map, drawn_on, little_map }
+import ./grid { Cell }
+import ./link { little_link }
 import ./player { pull, pulls }
 import ./workshop { draw_little_map, drawn, open_workshop }
 
@@ -39,4 +43,59 @@ test "there's no question if the copy only gives the draft the name that it was 
   tab.click("Play it")
   tab.click("Edit a copy")
   expect not is_asking(tab) and drawn(tab) == little and tab.value("Name") == "My map"
+}
+
+// The smallest change of each kind that a maker can make.
+type Touch = untouched | tile | arrow | engine | facing | coaches | name | blank | spaces | my_map
+
+fn touched(take design: Design, touch: Touch) -> Design {
+  match touch {
+    :untouched => {}
+    :tile => design = drawn_on(design, "g6", :river)
+    :arrow => design.turn(5)
+    :engine => design.stand.cell = Cell(0, 0)
+    :facing => design.stand.facing = :north
+    :coaches => design.stand.coaches = 2
+    :name => design.name = "Fenland"
+    :blank => design.name = ""
+    :spaces => design.name = "  "
+    :my_map => design.name = "My map"
+  }
+
+  design
+}
+
+const draft_key = "borrowed-track.draft"
+
+fn saved_draft(tab: BrowserTab) -> Design? {
+  json.try_decode<Design>(try tab.stored(:local, draft_key))
+}
+
+test "any work of the maker's own is asked about, and stays until they choose Replace it" {
+  set_time_limit(120s)
+  (address, copied) =
+    each((Text("/?map=3"), copy_of_map(3)), ("/?homemade={little_link}", little_map().named()))
+  untouched = each(Design.first(), copied)
+  touch = each(Touch.all)
+  draft = touched(untouched, touch)
+  is_own_work = match touch {
+    :untouched => false
+    :blank | :spaces | :my_map => untouched.name == "The Wandering Platform"
+    else => true
+  }
+
+  // The draft comes from another tab, and this one may not have heard of it yet.
+  tab = open_tab(address)
+  tab.store(:local, draft_key, json.encode(draft), is_heard: each(true, false))
+  tab.click("Edit a copy")
+  expect is_asking(tab) == is_own_work
+  if is_own_work {
+    expect saved_draft(tab) == draft
+    tab.click("Keep it")
+    expect saved_draft(tab) == draft and tab.address() == address
+    tab.click("Edit a copy")
+    tab.click("Replace it")
+  }
+
+  expect saved_draft(tab) == copied and tab.address() == "/?workshop"
 }
