@@ -80,9 +80,13 @@ Stars and bests are for wins without help.
   shown just as typed, and a blank one is "My map".
 - **Edit a copy**, on every map, replaces the draft with that map's start and name. Nothing else
   outside the workshop changes the draft.
-- Undo takes back each change to the draft, including that one, until the page is reloaded. What's
-  typed in one visit to the name's field is one change. Tabs share the draft, and a change from
-  another tab can be undone like any other.
+- It first asks "Replace your draft?" **Keep it**, or Escape, leaves you on the map with nothing
+  changed. It doesn't ask if the draft is the one that a new browser begins with, or is the same as
+  the copy would be. For this, a blank name counts as "My map".
+- Undo takes back each change to the draft, including **Replace it**, until the page is reloaded. So
+  a draft that was replaced is still forgotten on a reload.
+- What's typed in one visit to the name's field is one change. Tabs share the draft, and a change
+  from another tab can be undone like any other.
 - By keyboard, Tab goes through the rows' arrows, the map, the palette and the coaches, and the arrow
   keys go around the last three. `z` is Undo and `m` goes to the map, as in a game.
 
@@ -197,6 +201,8 @@ that no `Puzzle` can be made without one.
   that's cut short or damaged is refused.
 - The workshop's page: drawing, Undo, the saved draft, two tabs, Copy link, the keys, the fit on
   phones, and that it leaves every map's journey alone.
+- That Edit a copy asks just when the draft holds some work that the copy would lose, even another
+  tab's, and changes nothing unless you choose Replace it.
 - That an uncharted address keeps its map. The tests fix what 62 seeds give, and open one of them
   in the page. Each of the 99,999 seeds was also tried once, in a native build and outside the
   tests. All gave a map, and the slowest took 0.4 seconds.

@@ -46,6 +46,11 @@ html, body, .page { background: var(--baize) }
 :is(.tools, .controls, .map-tools) button { border: 1px solid #ffffff30; background: #ffffff14; color: var(--paper) }
 :is(.tools, .controls, .map-tools) button:hover:enabled { background: #ffffff29 }
 
+/* A question is on the same paper as How to play. */
+dialog.confirm { --ring: var(--ink); background: var(--paper); color: var(--ink) }
+dialog.confirm button { min-height: 2.75rem }
+dialog.confirm button:not(.danger) { background: #e9dcbb }
+
 .table {
   display: grid;
   grid-template-columns: minmax(0, 1fr) var(--panel-width);

@@ -1,3 +1,4 @@
+import widgets/dialog { ConfirmDialog }
 import widgets/shortcuts { Listener }
 import widgets/tooltips { Tooltips }
 import ./commands { Order, commands }
@@ -47,6 +48,7 @@ view Page() {
     <Masthead on.help={@shows_help = true}/>
     if play.is_put_away { <Workbench/> } else { <Table/> }
     if @shows_help { <Help on.close={@shows_help = false}/> }
+    <ConfirmDialog/>
     <Tooltips/>
   </div>
 }

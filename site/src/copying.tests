@@ -4,8 +4,8 @@ import test_tabs { BrowserTab, css, open_tab }
 import ./design { Design, copy_of_map, drawn_on, little_map }
 import ./grid { Cell }
 import ./link { little_link }
-import ./player { pull, pulls }
-import ./workshop { draw_little_map, drawn, open_workshop }
+import ./player { pull, pulls, says_helped }
+import ./workshop { draw, draw_little_map, drawn, open_workshop }
 
 with test_tabs
 
@@ -98,4 +98,36 @@ test "any work of the maker's own is asked about, and stays until they choose Re
   }
 
   expect saved_draft(tab) == copied and tab.address() == "/?workshop"
+}
+
+// Map 3 with one pull made, and the question open over it.
+fn open_question() -> BrowserTab {
+  tab = open_workshop()
+  draw_little_map(tab)
+  tab.click("Map 3, The Wandering Platform")
+  pull(tab, "e3")
+  tab.click("Edit a copy")
+  tab
+}
+
+test "the game hears no keys behind the question, and a hasty Enter keeps the draft" {
+  tab = open_question()
+  for key in ["z", "r", "h", "?", "enter"] { tab.press(key) }
+  expect not is_asking(tab) and pulls(tab) == "1" and not says_helped(tab)
+  expect saved_draft(tab) == little_map() and tab.is_focused("Edit a copy")
+}
+
+test "the browser's Back takes the question away, and keeps the draft" {
+  tab = open_question()
+  tab.back()
+  expect not is_asking(tab) and saved_draft(tab) == little_map()
+}
+
+test "Undo brings back what another tab drew while the question was open" {
+  tab = open_question()
+  draw(open_tab("/?workshop"), "lake", "a1")
+  tab.click("Replace it")
+  expect saved_draft(tab) == copy_of_map(3)
+  tab.click("Undo")
+  expect saved_draft(tab) == drawn_on(little_map(), "a1", :lake)
 }

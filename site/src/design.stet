@@ -107,6 +107,11 @@ pub fn Design.named(self) -> Design {
   if @name.is_blank() { Design { ..self, name: default_name } } else { self }
 }
 
+// Whether any of its maker's work would go, if `replacement` took its place.
+pub fn Design.is_lost_to(self, replacement: Design) -> Bool {
+  @named() != Design.first().named() and @named() != replacement.named()
+}
+
 // Each tile's id is its place in reading order, as on every other map.
 pub fn Design.land(self) -> Landscape {
   claim result.drifts == @drifts and every cell: Cell { result.at(cell).terrain == @at(cell) }

@@ -80,12 +80,14 @@ test "a copy is of the map's start, can be undone, and leaves the map's own jour
   start = board(tab)
   pull(tab, "e3")
   tab.click("Edit a copy")
+  tab.click("Replace it")
   expect tab.value("Name") == "The Wandering Platform" and drawn(tab) != little
   tab.click("Undo")
   expect tab.value("Name") == "" and drawn(tab) == little
 
   tab.back()
   tab.click("Edit a copy")
+  tab.click("Replace it")
   tab.click("Play it")
   expect heading(tab) == ["Homemade", "The Wandering Platform", "3"] and board(tab) == start
   pull(tab, "e3 b6 e6")

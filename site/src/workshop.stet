@@ -2,6 +2,7 @@
 import router
 import storage
 import extra/undo { History }
+import widgets/dialog
 import ./design { Coaches, Design, Name, Stand, name_length }
 import ./grid { Cell, Row, Side }
 import ./outing { Outing }
@@ -33,9 +34,22 @@ pub live can_undo = @history.can_undo()
 
 pub fn open() { router.push("?workshop") }
 
-pub fn edit_a_copy() {
+pub action edit_a_copy() {
+  skip if running
+
   name = Name.of(play.outing.title) else panic("every map's title fits")
   design = Design.copy_of(play.outing.puzzle.start, name)
+  catch_up()
+  if @draft.is_lost_to(design) {
+    is_agreed = await dialog.confirm(
+      "Replace your draft?",
+      accept: "Replace it",
+      decline: "Keep it",
+      is_destructive: true,
+    )
+    if not is_agreed { return }
+  }
+
   change(it => it = design)
   open()
 }
