@@ -2,7 +2,8 @@
 import test_tabs { BrowserTab, css, open_blank_tab, wait }
 import ./atlas
 import ./link { little_link }
-import ./player { hurry, pull, square }
+import ./player { hurry, news, pull, square }
+import ./workshop { alder, draw }
 
 with test_tabs
 
@@ -127,6 +128,18 @@ test "what Play it says can be seen along with the draft" {
   phone.tab.click("Play it")
   expect phone.tab.is_visible("The train must stand on loose track that joins.")
   phone.expect_on_screen(".square, .news", 43)
+}
+
+test "on a small phone, Play it's refusal is on the screen" {
+  phone = open_sideways("/?workshop", each((360, 640), (375, 553), (667, 330)))
+  phone.tab.click("Play it")
+  expect news(phone.tab) == "Add a station."
+  phone.expect_on_screen(".news", 1)
+  draw(phone.tab, alder, "e3")
+  draw(phone.tab, "meadow", "a3")
+  phone.tab.click("Play it")
+  expect news(phone.tab) == "The train must stand on loose track that joins."
+  phone.expect_on_screen(".news", 1)
 }
 
 test "a homemade map with the widest name fits as any other does, there and back from the workshop" {
