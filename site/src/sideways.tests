@@ -1,8 +1,12 @@
 // The page on a phone, mostly one that's held sideways.
+import json
 import test_tabs { BrowserTab, css, open_blank_tab, wait }
 import ./atlas
+import ./design { Design, drawn_on, little_map }
+import ./inspector { Flaw, crowded_map }
 import ./link { little_link }
 import ./player { hurry, news, pull, square }
+import ./words
 import ./workshop { alder, draw }
 
 with test_tabs
@@ -140,6 +144,49 @@ test "on a small phone, Play it's refusal is on the screen" {
   phone.tab.click("Play it")
   expect news(phone.tab) == "The train must stand on loose track that joins."
   phone.expect_on_screen(".news", 1)
+}
+
+const phone_sizes: List<(Int, Int)> = [
+  (280, 653), (320, 454), (320, 568), (360, 560), (375, 553), (390, 664), (412, 780), (430, 932),
+  (480, 270), (533, 320), (568, 260), (640, 300), (667, 330), (740, 360), (844, 340), (956, 440),
+]
+
+// The button is pressed by key with the page at its top, so nothing but its answer can scroll it.
+fn expect_answer_on_every_phone(tab: BrowserTab, button: Str, selector: Str, answer: Str) {
+  for (width, height) in phone_sizes {
+    tab.resize(width, height)
+    tab.focus(button)
+    tab.scroll_by(button, 0.0, -2000.0)
+    expect tab.bounding_box(css("html")).y == 0.0
+    tab.press("enter")
+    expect tab.texts(css(selector)) == [answer]
+    Phone { tab, width, height }.expect_on_screen(selector, 1)
+    expect not tab.bounding_box(css(selector)).overlaps(tab.bounding_box(css(".board")))
+  }
+}
+
+fn design_with(flaw: Flaw) -> Design {
+  match flaw {
+    :no_station => Design.first()
+    :off_the_track => drawn_on(little_map(), "a3", :lake)
+    :rails_go_on => drawn_on(little_map(), "c3", :track(:across))
+    :no_way => drawn_on(little_map(), "c1", :lake)
+    :too_many_ways => crowded_map("a6")
+  }
+}
+
+test "on any phone, the whole of each reason that Play it gives is on the screen" {
+  set_time_limit(120s)
+  flaw = each(Flaw.all)
+  tab = open_sideways("/?workshop", (360, 640)).tab
+  tab.store(:local, "borrowed-track.draft", json.encode(design_with(flaw)))
+  expect_answer_on_every_phone(tab, "Play it", ".news", words.explain_flaw(flaw))
+}
+
+test "on any phone, Copy link's answer is on the screen" {
+  set_time_limit(120s)
+  tab = open_sideways("/?homemade={little_link}", (360, 640)).tab
+  expect_answer_on_every_phone(tab, "Copy link", ".map-tools p", "The link is copied.")
 }
 
 test "a homemade map with the widest name fits as any other does, there and back from the workshop" {
