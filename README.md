@@ -102,6 +102,9 @@ Its limit is on work and not time, so every device agrees. It may take **3,000,0
 each pull that it tries is 10 steps, and one more for each tile that the train runs. The hardest of
 the twelve maps takes about 60,000.
 
+The page scrolls as far as it takes to show the whole reason, on any phone. It does the same for
+Copy link's answer.
+
 A draft that passes opens as a **homemade** map.
 
 - Its address holds the whole map, and is how its maker keeps it. **Copy link** copies that, or
@@ -223,6 +226,8 @@ that no `Puzzle` can be made without one.
   another.
 - That no map shows a best that's below its par.
 - That play needs no scrolling on a sideways phone, in 31 windows from 568 by 320 to 956 by 440.
+- That each of Play it's refusals, and Copy link's answer, is all on the screen, in 16 windows from
+  280 by 653 to 956 by 440.
 - The rest of the page: the pictures, the preview, the animation, the reasons for refusals, hints,
   the replay, the stars that it shows, saving, keys and the fit on an upright phone.
 - That the map's marks show in a high-contrast theme, and that the browser plays each sound. Those

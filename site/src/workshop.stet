@@ -27,8 +27,9 @@ pub type Tool = tile(Terrain) | engine(facing: Side)
 
 pub var tool = Tool.tile(:track(:across))
 
-// The line under the buttons.
+// The line under the buttons, which a small phone may have below its edge.
 pub var news: Text = opening_news
+pub const news_id: HtmlName = "workshop-news"
 
 pub live can_undo = @history.can_undo()
 
@@ -57,6 +58,7 @@ pub action edit_a_copy() {
 pub fn play_it() {
   outing = Outing(:homemade(@draft.named())) catch flaw {
     @news = words.explain_flaw(flaw)
+    Window.scroll_into_view(news_id)
     return
   }
 

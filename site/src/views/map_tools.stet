@@ -23,10 +23,11 @@ view CopyLink() {
     link = "{window.origin}{router.url}"
     @copying = :untried
     @copying = if await Clipboard.write(link) { :copied } else { :refused(link) }
+    if @copying == :copied { Window.scroll_into_view("link-news") }
   }
 
   <button on.click={copy_link()}><Icon name={icons.link}/>"Copy link"</button>
-  <p role="status">
+  <p id="link-news" role="status">
     if @copying == :copied { "The link is copied." }
   </p>
   if @copying is :refused(link) {

@@ -42,7 +42,7 @@ h2 { margin: 0; font: 700 1.7rem/1.15 var(--font-heading) }
 label { flex-basis: 100%; margin: 0 }
 .finish button { flex: 1; min-height: 2.75rem }
 .finish button:not(.primary) { background: #e9dcbb }
-.kit .news { grid-area: auto; margin: 0; font-size: 0.95rem }
+.kit .news { grid-area: auto; margin: 0; font-size: 0.95rem; scroll-margin: 0.5rem }
 
 /* On a phone, the palette comes straight after the map, so that both can be seen at once. */
 @media (max-width: 52rem), (min-width: 35rem) and (max-width: 60rem) and (max-height: 30rem) {

@@ -40,7 +40,7 @@ pub view Workbench() {
           <Icon name={icons.play}/>"Play it"
         </button>
       </div>
-      <p class="news" role="status">{workshop.news}</p>
+      <p id={workshop.news_id} class="news" role="status">{workshop.news}</p>
     </section>
   </main>
 }
