@@ -114,6 +114,24 @@ test "one visit to the name is one step for Undo, and its letters aren't shortcu
   expect tab.value("Name") == "" and drawn(tab).size == 3
 }
 
+test "the browser's Back ends a visit to the name, though the cursor is still in it" {
+  tab = open_tab("/?map=3")
+  hurry(tab)
+  tab.click("Make a map")
+  tab.type("Name", "Fenland")
+  expect tab.is_focused("Name")
+  tab.back()
+  pull(tab, "e3")
+  tab.click("Make a map")
+  tab.press_in("Name", "end")
+  tab.press("s")
+  expect tab.value("Name") == "Fenlands"
+  tab.click("Undo")
+  expect tab.value("Name") == "Fenland"
+  tab.click("Undo")
+  expect tab.value("Name") == "" and tab.is_disabled("Undo")
+}
+
 test "the draft outlasts a reload, but Undo doesn't" {
   tab = open_workshop()
   draw_little_map(tab)
