@@ -322,6 +322,19 @@ class BackAndForward(unittest.TestCase):
         self.assertEqual(self.tab.run("localStorage.getItem('borrowed-track.unfinished')"), None)
         self.assertEqual(self.tab.text("#pulls"), "1")
 
+    def test_leaving_the_page_ends_a_visit_to_the_name(self):
+        self.tab.visit("/?map=3")
+        self.tab.visit("/?workshop")
+        self.tab.choose(".finish input")
+        for letters in ["Fen", "land"]:
+            self.tab.send("Input.insertText", text=letters)
+        self.tab.go(-1)
+        self.tab.go(1)
+        self.tab.send("Input.insertText", text="s")  # The cursor is still there.
+        for name in ["Fenlands", "Fenland", ""]:
+            self.assertEqual(self.tab.read_each(".finish input", "value"), [name])
+            self.tab.choose(".finish button")  # This is Undo.
+
     def test_however_a_map_is_left_and_come_back_to_its_journey_is_as_it_was(self):
         tab, rng = self.tab, random.Random(1)
         addresses = ["/?map=3", "/?map=12", "/?uncharted=1", LITTLE_MAP]

@@ -132,6 +132,43 @@ test "the browser's Back ends a visit to the name, though the cursor is still in
   expect tab.value("Name") == "" and tab.is_disabled("Undo")
 }
 
+type Exit = tab_key | palette | refusal | help | stop | uncharted | back | forward
+
+// Leaves the name's field, and ends in the workshop. The tab's history has a map on either side.
+fn leave_name(tab: BrowserTab, exit: Exit) {
+  match exit {
+    :tab_key => tab.press("tab")
+    :palette => tab.click("lake")
+    :refusal => tab.click("Play it")
+    :help => for button in ["How to play", "Back to the train"] { tab.click(button) }
+    :stop => tab.click("Map 2, Round the Bend")
+    :uncharted => tab.click("Uncharted")
+    :back => tab.back()
+    :forward => tab.forward()
+  }
+
+  if exit == :back { tab.forward() }
+  if exit is :stop | :uncharted | :forward { tab.back() }
+}
+
+test "however the name's field is left, each visit's typing is one step for Undo" {
+  tab = open_workshop()
+  tab.click("Map 3, The Wandering Platform")
+  tab.back()
+  exit = each(Exit.all)
+  for name in ["Fen", "Moor", "Heath"] {
+    tab.type("Name", name)
+    leave_name(tab, exit)
+  }
+
+  for name in ["Moor", "Fen", ""] {
+    tab.click("Undo")
+    expect tab.value("Name") == name
+  }
+
+  expect tab.is_disabled("Undo")
+}
+
 test "the draft outlasts a reload, but Undo doesn't" {
   tab = open_workshop()
   draw_little_map(tab)
