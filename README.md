@@ -85,8 +85,8 @@ Stars and bests are for wins without help.
   the copy would be. For this, a blank name counts as "My map".
 - Undo takes back each change to the draft, including **Replace it**, until the page is reloaded. So
   a draft that was replaced is still forgotten on a reload.
-- What's typed in one visit to the name's field is one change. Tabs share the draft, and a change
-  from another tab can be undone like any other.
+- What's typed in one visit to the name's field is one change, and a visit ends however you leave
+  the field. Tabs share the draft, and a change from another tab can be undone like any other.
 - By keyboard, Tab goes through the rows' arrows, the map, the palette and the coaches, and the arrow
   keys go around the last three. `z` is Undo and `m` goes to the map, as in a game.
 
@@ -204,6 +204,7 @@ that no `Puzzle` can be made without one.
   that's cut short or damaged is refused.
 - The workshop's page: drawing, Undo, the saved draft, two tabs, Copy link, the keys, the fit on
   phones, and that it leaves every map's journey alone.
+- That each visit to the name's field is one step for Undo, by nine ways of leaving it.
 - That Edit a copy asks just when the draft holds some work that the copy would lose, even another
   tab's, and changes nothing unless you choose Replace it.
 - That an uncharted address keeps its map. The tests fix what 62 seeds give, and open one of them

@@ -9,6 +9,14 @@ import ./palette { Palette }
 import ./squares { DraftSquares }
 
 pub view Workbench() {
+  // The name's field gets no blur when the workshop is removed, or when the whole page is left.
+  task end_earlier_visits {
+    loop {
+      workshop.finish_typing()
+      await Window.wait_for(["pagehide"])
+    }
+  }
+
   // A field for a Name would refuse one that's too long, where this lets `rename` cut it short.
   name: Text = workshop.draft.name
 
