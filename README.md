@@ -130,6 +130,13 @@ A draft that passes opens as a **homemade** map.
 
 ## The rules that it keeps
 
+Besides the proved rules below, these three must always hold. They're only tested.
+
+- In one tab, no way of leaving a map and coming back loses a pull or the help of your unfinished
+  journey.
+- A key whose button is disabled changes nothing, in its own tab or another.
+- Edit a copy never replaces your own drawing unless you agree.
+
 ### What's proved
 
 These hold for every map and every pull. All but the last are about the game's rules, and not the
@@ -235,7 +242,7 @@ that no `Puzzle` can be made without one.
   are in test/in_chromium.py. Nothing checks whether the sounds are pleasant.
 
 To run it all, use `stet prove --thorough` and `stet test --thorough --scripts`. Some tests need
-Chromium, and that script needs Python 3 too.
+Chromium, and that script needs Python 3.10 or later too.
 
 ## The code
 
