@@ -112,7 +112,8 @@ class Tab:
         text, self.unread = self.unread.split(b"\0", 1)
         message = json.loads(text)
         if message.get("method") in ["Page.frameNavigated", "Page.navigatedWithinDocument"]:
-            self.has_navigated = True
+            # A page may rewrite its own entry in the history at any time, even as it's being left.
+            self.has_navigated |= message["params"].get("navigationType") != "historyApi"
         return message
 
     def run(self, script):
