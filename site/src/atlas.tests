@@ -1,4 +1,5 @@
-import ./plain_railway
+import ./helpers/plain_railway
+import ./helpers/samples { known_pars }
 import ./solver
 
 test "each recorded journey wins by the plain rules too" {
@@ -17,7 +18,7 @@ test "no journey is shorter than the recorded one" {
 }
 
 test "the pars are those that a separate program found when the maps were designed" {
-  expect chapters.map(chapter => chapter.puzzle().par()) == [2, 3, 3, 5, 4, 5, 5, 6, 6, 7, 8, 8]
+  expect chapters.map(chapter => chapter.puzzle().par()) == known_pars
 }
 
 test "each train begins at the end of its rails" {

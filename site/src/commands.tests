@@ -1,5 +1,5 @@
 import test_tabs { BrowserTab, css, open_tab }
-import ./player { hurry, news, pull, pulls, square }
+import ./helpers/player { hurry, news, pull, pulls, square }
 
 with test_tabs
 

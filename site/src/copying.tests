@@ -1,11 +1,12 @@
 // The question that Edit a copy asks before it replaces a draft.
 import json
 import test_tabs { BrowserTab, css, open_tab }
-import ./design { Design, copy_of_map, drawn_on, little_map }
+import ./design { Design }
 import ./grid { Cell }
-import ./link { little_link }
-import ./player { pull, pulls, says_helped }
-import ./workshop { draw, draw_little_map, drawn, open_workshop }
+import ./helpers/maker { draw, draw_little_map, drawn, open_workshop }
+import ./helpers/player { pull, pulls, says_helped }
+import ./helpers/samples { copy_of_map, drawn_on, little_link, little_map }
+import ./helpers/saved { draft_key, saved_draft }
 
 with test_tabs
 
@@ -63,12 +64,6 @@ fn touched(take design: Design, touch: Touch) -> Design {
   }
 
   design
-}
-
-const draft_key = "borrowed-track.draft"
-
-fn saved_draft(tab: BrowserTab) -> Design? {
-  json.try_decode<Design>(try tab.stored(:local, draft_key))
 }
 
 test "any work of the maker's own is asked about, and stays until they choose Replace it" {

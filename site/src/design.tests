@@ -1,33 +1,7 @@
 import ./atlas
+import ./helpers/samples { cell, copy_of_map, drawn_on, little_map, with_train }
 import ./sketch
 import ./surveyor
-
-pub const alder = Terrain.station(:alder, is_upright: false)
-pub const straight = Terrain.track(:across)
-
-pub fn cell(name: Str) -> Cell { (sketch.read_cells(name) else panic("it isn't a square"))[0] }
-
-// The design, with that terrain on each of the squares, such as "c1 e5".
-pub fn drawn_on(take design: Design, names: Str, terrain: Terrain) -> Design {
-  var drawn = design
-  for name in names.words() { drawn.put(cell(name), terrain) }
-  drawn
-}
-
-pub fn with_train(take design: Design, name: Str, facing: Side, coaches: Coaches) -> Design {
-  var drawn = design
-  drawn.stand = Stand { cell: cell(name), facing, coaches }
-  drawn
-}
-
-pub fn little_map() -> Design {
-  drawn_on(drawn_on(Design.first(), "e3", alder), "c1 e5", straight)
-}
-
-pub fn copy_of_map(number: Int) -> Design {
-  chapter = atlas.chapters[number - 1]
-  Design.copy_of(chapter.puzzle().start, chapter.title)
-}
 
 fn squares_of(design: Design) -> Text {
   design.train().map(car => sketch.name_of(car.cell)).join(" ")

@@ -1,5 +1,5 @@
 import test_tabs { css, open_tab, wait }
-import ./player { best, hurry, is_helped_win, news, pull, says_helped, stop_label }
+import ./helpers/player { best, hurry, is_helped_win, news, pull, says_helped, stop_label }
 
 with test_tabs
 

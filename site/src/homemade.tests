@@ -1,18 +1,17 @@
 // Homemade maps, as they're opened by their addresses and played.
-import test_tabs { BrowserTab, css, open_tab, wait }
-import ./design { Design, alder, copy_of_map, drawn_on, little_map, straight, with_train }
-import ./inspector { crowded_map }
-import ./link { little_link }
-import ./player { best, hurry, is_helped_win, news, pull, pulls, says_helped, square }
+import test_tabs { css, open_tab, wait }
+import ./design { Design }
+import ./helpers/player {
+  best, heading, hurry, is_helped_win, news, pull, pulls, says_helped, square,
+}
+import ./helpers/samples {
+  address_of, alder, copy_of_map, crowded_map, drawn_on, little_link, little_map, straight,
+}
+import ./helpers/saved { journeys_key, progress_key }
 
 with test_tabs
 
 const bad_link = "That link doesn't hold a map that can be played."
-
-pub fn address_of(design: Design) -> Text { "/?homemade={link.write(design)}" }
-
-// The ticket's label, its title and its par.
-pub fn heading(tab: BrowserTab) -> List<Text> { tab.texts(css(".ticket .label, .ticket h2, #par")) }
 
 test "a homemade map earns stars on its card, but keeps no best and finishes none of the twelve" {
   tab = open_tab("/?homemade={little_link}")
@@ -21,8 +20,8 @@ test "a homemade map earns stars on its card, but keeps no best and finishes non
   pull(tab, "c1 e5")
   expect tab.count(css(".arrival .lit")) == 3 and best(tab) is none
   expect tab.count(css("nav .finished, nav [aria-current]")) == 0
-  expect tab.stored(:local, "borrowed-track.progress") is none
-  expect tab.stored(:local, "borrowed-track.unfinished") is none
+  expect tab.stored(:local, progress_key) is none
+  expect tab.stored(:local, journeys_key) is none
 }
 
 test "a map that takes one pull says so, however it's won" {

@@ -1,7 +1,10 @@
 import random { Rng }
-import ./design { Stand, alder, cell, copy_of_map, drawn_on, little_map, straight, with_train }
+import ./design { Stand }
 import ./grid { Side, all_cells }
-import ./plain_railway { Plain }
+import ./helpers/plain_railway { Plain }
+import ./helpers/samples {
+  alder, copy_of_map, crowded_map, drawn_on, known_pars, little_map, straight, with_train,
+}
 import ./sketch
 import ./surveyor
 import ./tile { Rails, all_terrains }
@@ -11,16 +14,6 @@ fn par_of(design: Design) -> Int { inspect(design).par() }
 fn is_won_by(design: Design, pulls: Str) -> Bool {
   journey = sketch.read_cells(pulls) else panic("those aren't squares")
   plain_railway.from(inspect(design).start).is_won_by(journey)
-}
-
-// The first draft, with rows 1, 2, 4 and 5 full of crossings, and Alder on that square.
-pub fn crowded_map(station: Str) -> Design {
-  var design = drawn_on(Design.first(), station, alder)
-  for square in all_cells.filter(square => square.row is 0 | 1 | 3 | 4) {
-    design.put(square, :track(:crossing))
-  }
-
-  design
 }
 
 test "the little map passes once it has its station and both straights" {
@@ -66,9 +59,7 @@ test "the first flaw that applies is given" {
 
 test "copies of the twelve, and of an uncharted map, pass with the pars that they had" {
   set_time_limit(120s)
-  for index, par in [2, 3, 3, 5, 4, 5, 5, 6, 6, 7, 8, 8] {
-    expect par_of(copy_of_map(index + 1)) == par
-  }
+  for index, par in known_pars { expect par_of(copy_of_map(index + 1)) == par }
 
   expect par_of(Design.copy_of(surveyor.survey(1).start, "")) == 6
 }

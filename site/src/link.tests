@@ -1,8 +1,5 @@
-import ./design { copy_of_map, little_map }
+import ./helpers/samples { copy_of_map, little_link, little_map }
 import ./sketch
-
-// "My map", and then the little map.
-pub const little_link = "4d79206d6170-mmHmmmmmmmmmmmHHmmAmmmmmmmmmmmmmHmmmmmmmmmWWWWWWb3E1"
 
 // If one of these fails, links that have been sent are broken. Don't copy in the new answer.
 test "a link means what it always has" {

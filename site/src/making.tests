@@ -1,10 +1,11 @@
 // A map's way from the workshop to a game, back again, and on to a friend.
 import test_tabs { BrowserTab, css, open_tab, wait }
 import ./grid { all_cells }
-import ./homemade { heading }
-import ./link { little_link }
-import ./player { best, hurry, is_helped_win, news, pull, pulls, says_helped, square }
-import ./workshop { alder, draw, draw_little_map, drawn, first_draft, open_workshop, straight }
+import ./helpers/maker {
+  alder_label, draw, draw_little_map, drawn, first_draft, open_workshop, straight_label,
+}
+import ./helpers/player { best, heading, hurry, is_helped_win, news, pull, pulls, says_helped }
+import ./helpers/samples { little_link }
 
 with test_tabs
 
@@ -31,13 +32,13 @@ fn board(tab: BrowserTab) -> List<Text> {
 test "the little map is refused until it can be won, and then it's played for stars" {
   tab = open_workshop()
   expect verdict(tab) == "Add a station."
-  draw(tab, alder, "e3")
+  draw(tab, alder_label, "e3")
   expect news(tab) == "Choose a tile, and then the squares to put it on."
   expect verdict(tab) == no_way
-  draw(tab, straight, "c1")
+  draw(tab, straight_label, "c1")
   expect verdict(tab) == no_way
   tab.reload()
-  draw(tab, straight, "e5")
+  draw(tab, straight_label, "e5")
   tab.click("Play it")
   expect heading(tab) == ["Homemade", "My map", "2"] and tab.address() == "/?homemade={little_link}"
   pull(tab, "c1 e5")
@@ -56,9 +57,9 @@ test "each change to the little map gets its own answer, and can be undone" {
   for (choice, name, answer) in [
     ("lake", "b3", "The train must stand on loose track that joins."),
     ("Bramble station, west to east", "a3", "The train must stand on loose track that joins."),
-    (straight, "c3", "The engine must start where its rails end."),
+    (straight_label, "c3", "The engine must start where its rails end."),
     ("engine facing west", "a3", no_way),
-    (alder, "d3", "par 1"),
+    (alder_label, "d3", "par 1"),
   ] {
     draw(tab, choice, name)
     expect verdict(tab) == answer
@@ -66,7 +67,7 @@ test "each change to the little map gets its own answer, and can be undone" {
     expect verdict(tab) == "par 2"
   }
 
-  draw(tab, straight, "c3")
+  draw(tab, straight_label, "c3")
   draw(tab, "engine facing east", "c3")
   tab.click("Two coaches")
   expect verdict(tab) == "par 1"
@@ -135,9 +136,9 @@ test "a draft with too many ways to try says so, and can still be edited" {
     draw(tab, "crossing", "a b c d e f g ".replace(" ", "{row} "))
   }
 
-  draw(tab, alder, "a6")
+  draw(tab, alder_label, "a6")
   expect verdict(tab) == "There are too many ways to try. Take away some track."
-  draw(tab, alder, "g3")
+  draw(tab, alder_label, "g3")
   tab.click("Play it")
   tab.click("Hint")
   expect heading(tab)[2] == "4" and tab.count(css(".hinted")) == 1

@@ -3,8 +3,8 @@ import random { Rng }
 import test_tabs { BrowserTab, css, open_tab, wait }
 import ./atlas
 import ./grid { Cell, all_cells }
-import ./plain_railway { Plain }
-import ./player { best, hurry, is_helped_win, pulls, says_helped }
+import ./helpers/plain_railway { Plain }
+import ./helpers/player { best, hurry, is_helped_win, pull, pulls, says_helped }
 import ./puzzle { Puzzle }
 
 with test_tabs

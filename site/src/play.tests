@@ -1,5 +1,6 @@
 import test_tabs { becomes_true, css, open_tab, wait }
-import ./player { drawn_at, hurry, is_helped_win, news, pull, pulls, square }
+import ./helpers/player { drawn_at, hurry, is_helped_win, news, pull, pulls, square }
+import ./helpers/samples { known_pars }
 
 with test_tabs
 
@@ -8,7 +9,7 @@ test "following the hints wins each map at par" {
   number = each(1..=12)
   tab = open_tab("/?map={number}")
   hurry(tab)
-  par = [2, 3, 3, 5, 4, 5, 5, 6, 6, 7, 8, 8][number - 1]
+  par = known_pars[number - 1]
   for _ in 0..par {
     tab.click("Hint")
     tab.click(css(".hinted"))

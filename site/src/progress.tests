@@ -1,5 +1,7 @@
-import test_tabs { css, open_blank_tab, open_tab, wait }
-import ./player { hurry, news, pull, pulls, says_helped, square, stop_label }
+import test_tabs { css, open_tab, wait }
+import ./helpers/player { hurry, news, pull, pulls, says_helped, square, stop_label }
+import ./helpers/samples { known_pars }
+import ./helpers/saved { open_with_saved, progress_key }
 
 with test_tabs
 
@@ -50,8 +52,6 @@ test "a win counts even if the player leaves before the train gets in" {
   expect tab.is_visible("Map 1, First Light, 3 of 3 stars")
 }
 
-const storage_key = "borrowed-track.progress"
-
 test "each map leads on to the next, and the last to an uncharted one" {
   set_time_limit(120s)
   tab = open_tab("/?map=11")
@@ -78,9 +78,7 @@ test "the card that's shown for a win keeps to the half of the map that the engi
 test "a visit begins at the last map if only that is left, and at the first if none is" {
   (finished, address) = each((11, "/?map=12"), (12, "/?map=1"))
   best = List.filled_by(finished, index => "[{index + 1},9]").join(",")
-  tab = open_blank_tab()
-  tab.store(:local, storage_key, "\{\"best\":[{best}]}")
-  tab.visit("/")
+  tab = open_with_saved(progress_key, "\{\"best\":[{best}]}")
   expect tab.address() == address and tab.count(css("nav .finished")) == finished
 }
 
@@ -104,9 +102,7 @@ test "another tab's win doesn't take a player away from the map that they're on"
 }
 
 test "the game can be won though its saved scores are damaged, or can't be written" {
-  tab = open_blank_tab()
-  tab.store(:local, storage_key, each("not JSON", `{"best":[[0,1],[99,1]]}`))
-  tab.visit("/")
+  tab = open_with_saved(progress_key, each("not JSON", `{"best":[[0,1],[99,1]]}`))
   hurry(tab)
   tab.set_storage_full(each(false, true))
   expect tab.count(css("nav .lit")) == 0
@@ -115,9 +111,7 @@ test "the game can be won though its saved scores are damaged, or can't be writt
 }
 
 test "a saved best that's below par counts as none, and the next win replaces it" {
-  tab = open_blank_tab()
-  tab.store(:local, storage_key, "\{\"best\":[[1,2],[2,{each(-5, 2)}]]}")
-  tab.visit("/")
+  tab = open_with_saved(progress_key, "\{\"best\":[[1,2],[2,{each(-5, 2)}]]}")
   expect tab.address() == "/?map=2" and tab.count(css("#best")) == 0
   expect tab.name_of(css("nav [aria-current='page']")) == "Map 2, Round the Bend"
   expect tab.count(css("nav .lit")) == 3 and tab.count(css("nav .finished")) == 1
@@ -128,15 +122,13 @@ test "a saved best that's below par counts as none, and the next win replaces it
   expect tab.texts(css("#best")) == ["2"] and tab.is_visible("Map 2, Round the Bend, 3 of 3 stars")
 }
 
-const pars: List<Int> = [2, 3, 3, 5, 4, 5, 5, 6, 6, 7, 8, 8]
-
 test "whatever is saved, the page shows just those bests that a journey could have earned" {
   set_time_limit(120s)
 
   // Over the turns, each map has each of these counts saved for it.
   turn = each(0..8)
   counts: List<Int?> = List.filled_by(12, index => {
-    par = pars[index]
+    par = known_pars[index]
     choices: List<Int?> = [
       none,
       par,
@@ -155,12 +147,10 @@ test "whatever is saved, the page shows just those bests that a journey could ha
     if count is some(best) { entries.push("[{index + 1},{best}]") }
   }
 
-  tab = open_blank_tab()
-  tab.store(:local, storage_key, "\{\"best\":[{entries.join(",")}]}")
-  tab.visit("/")
+  tab = open_with_saved(progress_key, "\{\"best\":[{entries.join(",")}]}")
   opened = tab.address()
   var left_to_finish = List<Int>()
-  for index, par in pars {
+  for index, par in known_pars {
     stop = "nav a[href='?map={index + 1}']"
     tab.click(css(stop))
     if counts[index] is some(best) and best >= par {
@@ -195,9 +185,7 @@ test "a win with help finishes the map without a best, and a later win can still
 }
 
 test "a win with help doesn't replace a best that's below par, or make it count" {
-  tab = open_blank_tab()
-  tab.store(:local, storage_key, `{"best":[[1,-5]]}`)
-  tab.visit("/")
+  tab = open_with_saved(progress_key, `{"best":[[1,-5]]}`)
   hurry(tab)
   tab.click("Hint")
   pull(tab, "c2 e5")

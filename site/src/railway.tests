@@ -1,6 +1,6 @@
 import ./atlas
 import ./grid { all_cells }
-import ./plain_railway
+import ./helpers/plain_railway
 import ./sketch { Siding }
 
 // The train is in the third row, with its engine in the second column, and faces east.

@@ -2,12 +2,13 @@
 import json
 import test_tabs { BrowserTab, css, open_blank_tab, wait }
 import ./atlas
-import ./design { Design, drawn_on, little_map }
-import ./inspector { Flaw, crowded_map }
-import ./link { little_link }
-import ./player { hurry, news, pull, square }
+import ./design { Design }
+import ./helpers/maker { alder_label, draw }
+import ./helpers/player { hurry, news, pull }
+import ./helpers/samples { crowded_map, drawn_on, little_link, little_map }
+import ./helpers/saved { draft_key }
+import ./inspector { Flaw }
 import ./words
-import ./workshop { alder, draw }
 
 with test_tabs
 
@@ -127,8 +128,7 @@ test "the whole draft can be seen while any tile is chosen, with no scrolling fr
 
 test "what Play it says can be seen along with the draft" {
   phone = open_sideways("/?workshop", each((390, 800), (800, 360), (667, 375)))
-  phone.tab.click("Alder station, west to east")
-  phone.tab.click(square("b3"))
+  draw(phone.tab, alder_label, "b3")
   phone.tab.click("Play it")
   expect phone.tab.is_visible("The train must stand on loose track that joins.")
   phone.expect_on_screen(".square, .news", 43)
@@ -139,7 +139,7 @@ test "on a small phone, Play it's refusal is on the screen" {
   phone.tab.click("Play it")
   expect news(phone.tab) == "Add a station."
   phone.expect_on_screen(".news", 1)
-  draw(phone.tab, alder, "e3")
+  draw(phone.tab, alder_label, "e3")
   draw(phone.tab, "meadow", "a3")
   phone.tab.click("Play it")
   expect news(phone.tab) == "The train must stand on loose track that joins."
@@ -179,7 +179,7 @@ test "on any phone, the whole of each reason that Play it gives is on the screen
   set_time_limit(120s)
   flaw = each(Flaw.all)
   tab = open_sideways("/?workshop", (360, 640)).tab
-  tab.store(:local, "borrowed-track.draft", json.encode(design_with(flaw)))
+  tab.store(:local, draft_key, json.encode(design_with(flaw)))
   expect_answer_on_every_phone(tab, "Play it", ".news", words.explain_flaw(flaw))
 }
 

@@ -1,5 +1,5 @@
 import test_tabs { css, open_tab, wait }
-import ./player { drawn_at, engine_at, news, pull, square }
+import ./helpers/player { drawn_at, engine_at, news, pull, square }
 
 type Ear {}
 

@@ -1,7 +1,7 @@
 import codec
 import sha256
+import ./helpers/plain_railway
 import ./outing { Seed }
-import ./plain_railway
 import ./sketch
 
 test "each seed gives a map with a par of five or six, and no shorter journey" {

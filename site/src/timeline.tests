@@ -1,7 +1,9 @@
 // Undo, as it goes back through Start over.
 import test_tabs { BrowserTab, css, open_tab, wait }
 import ./atlas
-import ./player { best, hurry, is_helped_win, news, pull, pulls, says_helped, square, stop_label }
+import ./helpers/player {
+  best, hurry, is_helped_win, news, pull, pulls, says_helped, square, stop_label,
+}
 
 with test_tabs
 

@@ -1,15 +1,14 @@
-import test_tabs { css, open_blank_tab, open_tab, wait }
-import ./player { best, hurry, is_helped_win, news, pull, pulls, square }
+import test_tabs { css, open_tab, wait }
+import ./helpers/player { best, hurry, is_helped_win, news, pull, pulls, square }
+import ./helpers/saved { journeys_key, open_with_saved }
 
 with test_tabs
-
-const storage_key = "borrowed-track.unfinished"
 
 test "a pull is kept though the train is still moving, and the journey can go on to win" {
   tab = open_tab("/")
   hurry(tab)
   tab.click(square("c2"))
-  expect tab.stored(:local, storage_key)
+  expect tab.stored(:local, journeys_key)
     == `{"journeys":[[{"chapter":1},[{"row":1,"column":2}]]],"helped":[]}`
   tab.visit("/")
   expect pulls(tab) == "1" and news(tab) == "The train is where you left it."
@@ -23,7 +22,7 @@ test "nothing is kept of a journey that's won, undone or started over" {
   pull(tab, "c2")
   tab.click(each(square("e5"), "Undo", "Start over"))
   tab.reload()
-  expect pulls(tab) == "0" and tab.stored(:local, storage_key) == `{"journeys":[],"helped":[]}`
+  expect pulls(tab) == "0" and tab.stored(:local, journeys_key) == `{"journeys":[],"helped":[]}`
 }
 
 test "a journey that was left at a dead end says so again" {
@@ -72,9 +71,7 @@ test "a saved journey goes only as far as the rules allow, and a damaged one now
     (saved_on_first_map(`{"row":9,"column":2}`), "0"),
     (Text("not JSON"), "0"),
   )
-  tab = open_blank_tab()
-  tab.store(:local, storage_key, text)
-  tab.visit("/")
+  tab = open_with_saved(journeys_key, text)
   expect pulls(tab) == count and tab.count(css(".arrival")) == 0
 }
 
@@ -158,9 +155,7 @@ test "two tabs on one map each keep their own help, and the last to act is saved
 }
 
 test "a journey that was saved before help was kept isn't helped" {
-  tab = open_blank_tab()
-  tab.store(:local, storage_key, saved_on_first_map(`{"row":1,"column":2}`))
-  tab.visit("/")
+  tab = open_with_saved(journeys_key, saved_on_first_map(`{"row":1,"column":2}`))
   hurry(tab)
   pull(tab, "e5")
   expect tab.count(css(".arrival .lit")) == 3 and best(tab) == "2"

@@ -1,42 +1,11 @@
 import test_tabs { BrowserTab, css, open_tab, wait }
-import ./grid { all_cells }
-import ./player { hurry, is_drawn_as, news, pull, pulls, says_helped, square }
+import ./helpers/maker { alder_label, draw, draw_little_map, drawn, first_draft, open_workshop }
+import ./helpers/player { hurry, is_drawn_as, news, pull, pulls, says_helped }
+import ./helpers/saved { draft_key }
 import ./tile { all_terrains }
 import ./words
 
 with test_tabs
-
-pub const straight = "straight from west to east"
-pub const alder = "Alder station, west to east"
-
-pub fn open_workshop() -> BrowserTab {
-  tab = open_tab("/")
-  hurry(tab)
-  tab.click("Make a map")
-  tab
-}
-
-// Chooses that from the palette, and then each of the squares, such as "c1 e5".
-pub fn draw(tab: BrowserTab, choice: Str, names: Str) {
-  tab.click(choice)
-  for name in names.words() { tab.click(square(name)) }
-}
-
-pub fn draw_little_map(tab: BrowserTab) {
-  draw(tab, alder, "e3")
-  draw(tab, straight, "c1 e5")
-}
-
-// The labels of the squares that aren't bare meadow.
-pub fn drawn(tab: BrowserTab) -> List<Text> {
-  labels = all_cells.map(cell => tab.name_of(css("#square-{cell.index()}")))
-  labels.filter(label => not label.ends_with(": meadow"))
-}
-
-pub const first_draft: List<Text> = [
-  "row 3, column 1: straight from west to east, coach",
-  "row 3, column 2: straight from west to east, engine facing east",
-]
 
 test "the first draft is all meadow, with its rows sliding west and a train on a3 and b3" {
   tab = open_workshop()
@@ -179,12 +148,12 @@ test "the draft outlasts a reload, but Undo doesn't" {
 
 test "Undo takes back one change at a time, even after a look at a map, and that's saved too" {
   tab = open_workshop()
-  draw(tab, alder, "e3 d3 d3")  // The last of these changes nothing.
-  expect drawn(tab) == first_draft + ["row 3, column 4: {alder}"]
+  draw(tab, alder_label, "e3 d3 d3")  // The last of these changes nothing.
+  expect drawn(tab) == first_draft + ["row 3, column 4: {alder_label}"]
   tab.click("Map 2, Round the Bend")
   tab.back()
   tab.click("Undo")
-  expect drawn(tab) == first_draft + ["row 3, column 5: {alder}"]
+  expect drawn(tab) == first_draft + ["row 3, column 5: {alder_label}"]
   tab.press("z")
   expect drawn(tab) == first_draft and tab.is_disabled("Undo")
   tab.reload()
@@ -194,7 +163,7 @@ test "Undo takes back one change at a time, even after a look at a map, and that
 test "Undo goes back more than a thousand changes" {
   set_time_limit(480s)
   tab = open_workshop()
-  draw(tab, alder, "a1 b1 ".repeat(501))
+  draw(tab, alder_label, "a1 b1 ".repeat(501))
   for _ in 0..1002 { tab.press("z") }
   expect drawn(tab) == first_draft
 }
@@ -233,15 +202,15 @@ test "two tabs draw on one draft, and Undo takes back the latest change, whoever
 
 test "a saved draft that's damaged gives way to the first" {
   tab = open_workshop()
-  draw(tab, alder, "e3")
-  text = tab.stored(:local, "borrowed-track.draft") else panic("it's saved")
+  draw(tab, alder_label, "e3")
+  text = tab.stored(:local, draft_key) else panic("it's saved")
   meadow = `{"ground":"meadow"}`
   damaged = each(
     Text("not JSON"),
     text.replace_first("{meadow},", ""),
     text.replace_first(meadow, `{"station":["alder",true]}`),
   )
-  tab.store(:local, "borrowed-track.draft", damaged)
+  tab.store(:local, draft_key, damaged)
   tab.reload()
   expect drawn(tab) == first_draft
 }

@@ -1,11 +1,12 @@
 import random { Rng }
 import test_tabs { BrowserTab, css, open_tab, wait }
 import ../atlas
-import ../design { Design, drawn_on, little_map, with_train }
+import ../design { Design }
 import ../grid { all_cells }
+import ../helpers/plain_railway { Plain }
+import ../helpers/player { hurry, is_drawn_as, padlocked_rows, pull, pulls }
+import ../helpers/samples { drawn_on, little_map, with_train }
 import ../outing { Outing, Place }
-import ../plain_railway { Plain }
-import ../player { hurry, is_drawn_as, padlocked_rows, pull, pulls }
 
 with test_tabs
 

@@ -1,5 +1,5 @@
 import test_tabs { css, open_tab }
-import ../player { hurry, is_drawn_as, pull, square }
+import ../helpers/player { hurry, is_drawn_as, pull, square }
 
 with test_tabs
 

@@ -1,5 +1,5 @@
 import test_tabs { BrowserTab, open_tab, wait }
-import ../player { hurry, news, pulls, square }
+import ../helpers/player { hurry, news, pulls, square }
 
 with test_tabs
 

@@ -1,8 +1,8 @@
 // The rules once more, written as someone would play them on a table. It shares no logic with
 // railway.stet, so that the two can be compared.
-import ./grid { Cell, Side }
-import ./railway { Railway }
-import ./tile { Station, Terrain, Tile }
+import ../grid { Cell, Side }
+import ../railway { Railway }
+import ../tile { Station, Terrain, Tile }
 
 pub data Plain {
   rows: List<List<Tile>>,

@@ -1,7 +1,7 @@
 // What the page tests do to the map, and read from it.
 import test_tabs { BrowserTab, css, wait }
-import ./sketch
-import ./tile { Terrain }
+import ../sketch
+import ../tile { Terrain }
 
 pub fn square(name: Str) -> Text {
   cells = sketch.read_cells(name) else panic("{name} isn't a square")
@@ -85,3 +85,6 @@ pub fn hurry(tab: BrowserTab) {
   tab.click("Sound")
   tab.set_frame_rate(4)
 }
+
+// The ticket's label, its title and its par.
+pub fn heading(tab: BrowserTab) -> List<Text> { tab.texts(css(".ticket .label, .ticket h2, #par")) }
