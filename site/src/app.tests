@@ -1,5 +1,8 @@
 import test_tabs { css, open_tab, wait }
-import ./helpers/player { drawn_at, engine_at, hurry, news, pull, pulls, square }
+import ./helpers/player {
+  drawn_at, engine_at, id_of, is_glowing, is_hinted, news, open_hurried, pull, pulls, square,
+}
+import ./helpers/samples { cell }
 
 with test_tabs
 
@@ -7,7 +10,7 @@ test "the first map shows what can be pulled, and where it will go" {
   tab = open_tab("/")
   expect tab.count(css(".tile")) == 42 and tab.count(css(".car")) == 2
   expect tab.count(css(".open")) == 2
-  expect tab.count(css("#square-9.open")) == 1 and tab.count(css("#square-32.open")) == 1
+  expect is_glowing(tab, cell("c2")) and is_glowing(tab, cell("e5"))
   expect tab.attribute(css(".site"), "aria-label") == "row 3, column 3: meadow"
   expect tab.attribute(css(".held"), "transform") == "translate(350 250) scale(1 1)"
   expect tab.texts(css(".stop .count")) == ["2 waiting"]
@@ -132,7 +135,7 @@ test "the arrow keys go around the map and stop at its edge, and Enter pulls" {
   tab.focus(square("d3"))
   for key in ["up", "up", "up", "left", "down"] { tab.press(key) }
   expect tab.is_focused(square("c2")) and tab.count(css(".preview")) == 1
-  expect tab.attribute(css(".square[tabindex='0']"), "id") == "square-9"
+  expect tab.attribute(css(".square[tabindex='0']"), "id") == id_of(cell("c2"))
   tab.press("enter")
   expect pulls(tab) == "1"
 }
@@ -153,7 +156,7 @@ test "the shortcuts do what the help says" {
   tab.press("z")
   expect pulls(tab) == "1"
   tab.press("h")
-  expect tab.attribute(css(".hinted"), "id") == "square-32"
+  expect is_hinted(tab, "e5")
   tab.press("r")
   expect pulls(tab) == "0"
   tab.press("m")
@@ -161,8 +164,7 @@ test "the shortcuts do what the help says" {
 }
 
 test "Undo has the key that it has in other programs too" {
-  tab = open_tab("/")
-  hurry(tab)
+  tab = open_hurried("/")
   pull(tab, "c2")
   tab.press("ctrl+z")
   expect pulls(tab) == "0"

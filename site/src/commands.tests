@@ -1,11 +1,10 @@
 import test_tabs { BrowserTab, css, open_tab }
-import ./helpers/player { hurry, news, pull, pulls, square }
+import ./helpers/player { news, open_map, pull, pulls, square }
 
 with test_tabs
 
 test "the keys in a tab with no pulls leave another tab's journey alone" {
-  tabs = [open_tab("/?map=12"), open_tab("/?map=12")]
-  hurry(tabs[0])
+  tabs = [open_map(12), open_tab("/?map=12")]
   pull(tabs[0], "d4 a1 d4 a2 d5")
   for key in ["r", "z"] { tabs[1].press(key) }
   tabs[0].reload()
@@ -45,8 +44,7 @@ fn everything(tab: BrowserTab) -> (Text, List<(Text, Text?)>) {
 }
 
 test "a key whose button is disabled, or isn't there, changes nothing in its own tab or another" {
-  tab = open_tab("/?map=3")
-  hurry(tab)
+  tab = open_map(3)
   play_up_to(tab, each(Situation.all))
   tab.click(css("h1"))  // Any key would open the tooltip of a button that had the focus.
   other = open_tab("/?map=3")

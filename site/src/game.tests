@@ -1,11 +1,12 @@
 import test_tabs { css, open_tab, wait }
-import ./helpers/player { best, hurry, is_helped_win, news, pull, says_helped, stop_label }
+import ./helpers/player {
+  best, is_helped_win, news, open_hurried, open_map, pull, says_helped, stop_label,
+}
 
 with test_tabs
 
 test "making the replay's last pull again leaves the player's own best and stars" {
-  tab = open_tab("/?map=3")
-  hurry(tab)
+  tab = open_map(3)
   pull(tab, "e3 g1 b6 e2")
   tab.click("Show me")
   wait(20s)
@@ -20,8 +21,7 @@ test "making the replay's last pull again leaves the player's own best and stars
 }
 
 test "a hint that finds no way to finish costs nothing" {
-  tab = open_tab("/?map=2")
-  hurry(tab)
+  tab = open_map(2)
   pull(tab, "f6")
   tab.click("Hint")
   expect news(tab) == "There's no way to finish from here within 4 pulls. Undo one, and ask again."
@@ -31,8 +31,7 @@ test "a hint that finds no way to finish costs nothing" {
 }
 
 test "Start over is offered after a hint, even before a pull, and begins a journey without help" {
-  tab = open_tab("/?map=2")
-  hurry(tab)
+  tab = open_map(2)
   expect tab.is_disabled("Start over")
   tab.click("Hint")
   expect tab.is_disabled("Undo")
@@ -43,8 +42,7 @@ test "Start over is offered after a hint, even before a pull, and begins a journ
 }
 
 test "a game that's taken over from the replay is helped, even before the replay's first pull" {
-  tab = open_tab("/?map=2")
-  hurry(tab)
+  tab = open_map(2)
   tab.click("Show me")
   tab.click("Stop")
   expect tab.is_enabled("Start over")
@@ -53,8 +51,7 @@ test "a game that's taken over from the replay is helped, even before the replay
 }
 
 test "Undo doesn't take back a hint, from before a win or after one" {
-  tab = open_tab("/?map=2")
-  hurry(tab)
+  tab = open_map(2)
   pull(tab, "e1")
   tab.click("Hint")
   tab.click("Undo")
@@ -66,8 +63,7 @@ test "Undo doesn't take back a hint, from before a win or after one" {
 }
 
 test "the ticket says when the player's own journey is helped, on an uncharted map too" {
-  tab = open_tab(each("/", "/?uncharted=1"))
-  hurry(tab)
+  tab = open_hurried(each("/", "/?uncharted=1"))
   tab.click("Show me")
   expect not says_helped(tab)
   tab.click("Start over")

@@ -2,7 +2,7 @@
 import test_tabs { css, open_tab, wait }
 import ./design { Design }
 import ./helpers/player {
-  best, heading, hurry, is_helped_win, news, pull, pulls, says_helped, square,
+  best, heading, is_helped_win, is_hinted, news, open_hurried, pull, pulls, says_helped,
 }
 import ./helpers/samples {
   address_of, alder, copy_of_map, crowded_map, drawn_on, little_link, little_map, straight,
@@ -14,8 +14,7 @@ with test_tabs
 const bad_link = "That link doesn't hold a map that can be played."
 
 test "a homemade map earns stars on its card, but keeps no best and finishes none of the twelve" {
-  tab = open_tab("/?homemade={little_link}")
-  hurry(tab)
+  tab = open_hurried("/?homemade={little_link}")
   expect heading(tab) == ["Homemade", "My map", "2"]
   pull(tab, "c1 e5")
   expect tab.count(css(".arrival .lit")) == 3 and best(tab) is none
@@ -25,8 +24,7 @@ test "a homemade map earns stars on its card, but keeps no best and finishes non
 }
 
 test "a map that takes one pull says so, however it's won" {
-  tab = open_tab(address_of(drawn_on(little_map(), "d3", alder)))
-  hurry(tab)
+  tab = open_hurried(address_of(drawn_on(little_map(), "d3", alder)))
   pull(tab, "c1")
   expect tab.texts(css(".verdict")) == ["1 pull, and it can't be done in fewer."]
   tab.click("Show me")
@@ -41,8 +39,7 @@ test "a map that takes one pull says so, however it's won" {
 test "Show me plays a shortest journey" {
   var turned = copy_of_map(3)
   turned.turn(5)
-  tab = open_tab(address_of(turned))
-  hurry(tab)
+  tab = open_hurried(address_of(turned))
   tab.click("Show me")
   wait(30s)
   expect tab.texts(css(".verdict")) == ["The recorded journey takes 5 pulls."]
@@ -68,8 +65,7 @@ test "a link that's damaged, or fails a check, opens the first map and says so" 
 }
 
 test "a bad link leads to the first unfinished map, with its journey as it was left" {
-  tab = open_tab("/")
-  hurry(tab)
+  tab = open_hurried("/")
   pull(tab, "c2 e5")
   tab.click("Next map")
   pull(tab, "e1")
@@ -84,11 +80,10 @@ test "each homemade map keeps its own journey and help, and any difference makes
   renamed.name = "My map "
   turned.turn(5)
   other = each(drawn_on(little_map(), "g6", :ground(:wood)), renamed, turned)
-  tab = open_tab("/?homemade={little_link}")
-  hurry(tab)
+  tab = open_hurried("/?homemade={little_link}")
   pull(tab, "c1")
   tab.click("Hint")
-  expect tab.attribute(css(".hinted"), "id") == tab.attribute(square("e5"), "id")
+  expect is_hinted(tab, "e5")
   tab.reload()
   expect pulls(tab) == "1" and says_helped(tab)
   tab.visit(address_of(other))
@@ -107,8 +102,7 @@ test "a hint that gives up costs nothing" {
 
   // The one way over the lakes to Alder is the crossing on f4, and there are many other crossings.
   rows = "ZXXXXXX XXXXXXX HHmmmmm oooooXo mmmmmam XXXXXXX"
-  tab = open_tab("/?homemade=-{rows.replace(" ", "")}WWWWWWb3E1")
-  hurry(tab)
+  tab = open_hurried("/?homemade=-{rows.replace(" ", "")}WWWWWWb3E1")
   expect heading(tab)[2] == "4"
   pull(tab, "f4")
   tab.click("Hint")

@@ -4,7 +4,9 @@ import ./grid { all_cells }
 import ./helpers/maker {
   alder_label, draw, draw_little_map, drawn, first_draft, open_workshop, straight_label,
 }
-import ./helpers/player { best, heading, hurry, is_helped_win, news, pull, pulls, says_helped }
+import ./helpers/player {
+  best, heading, is_helped_win, news, open_hurried, pull, pulls, says_helped, square_labels,
+}
 import ./helpers/samples { little_link }
 
 with test_tabs
@@ -19,14 +21,13 @@ fn verdict(tab: BrowserTab) -> Text {
   "par {par}"
 }
 
-// Where each tile, arrow and car is drawn, and what each square holds.
-fn board(tab: BrowserTab) -> List<Text> {
-  squares = all_cells.map(cell => tab.name_of(css("#square-{cell.index()}")))
+// Each square's label, and then for each row "1" if its arrow points west, or else "0".
+fn labels_and_arrows(tab: BrowserTab) -> List<Text> {
   arrows = List.filled_by(6, row => {
     "{tab.count(css(".row-sign[transform='translate(350 {row * 100 + 50}) scale(1 1)']"))}"
   })
 
-  squares + arrows
+  square_labels(tab) + arrows
 }
 
 test "the little map is refused until it can be won, and then it's played for stars" {
@@ -78,7 +79,7 @@ test "a copy is of the map's start, can be undone, and leaves the map's own jour
   draw_little_map(tab)
   little = drawn(tab)
   tab.click("Map 3, The Wandering Platform")
-  start = board(tab)
+  start = labels_and_arrows(tab)
   pull(tab, "e3")
   tab.click("Edit a copy")
   tab.click("Replace it")
@@ -90,7 +91,8 @@ test "a copy is of the map's start, can be undone, and leaves the map's own jour
   tab.click("Edit a copy")
   tab.click("Replace it")
   tab.click("Play it")
-  expect heading(tab) == ["Homemade", "The Wandering Platform", "3"] and board(tab) == start
+  expect heading(tab) == ["Homemade", "The Wandering Platform", "3"]
+    and labels_and_arrows(tab) == start
   pull(tab, "e3 b6 e6")
   expect tab.count(css(".arrival .lit")) == 3
   tab.click("Map 3, The Wandering Platform")
@@ -107,15 +109,14 @@ test "an unchanged copy of any map has the same start, name and par" {
   set_time_limit(120s)
   number = each(0..=12)
   tab = open_tab(if number == 0 { "/?uncharted=1" } else { "/?map={number}" })
-  (start, before) = (board(tab), heading(tab))
+  (start, before) = (labels_and_arrows(tab), heading(tab))
   tab.click("Edit a copy")
   tab.click("Play it")
-  expect board(tab) == start and heading(tab) == ["Homemade", before[1], before[2]]
+  expect labels_and_arrows(tab) == start and heading(tab) == ["Homemade", before[1], before[2]]
 }
 
 test "a copy of a homemade map that's changed is another map, with no pulls and no help" {
-  tab = open_tab("/?homemade={little_link}")
-  hurry(tab)
+  tab = open_hurried("/?homemade={little_link}")
   pull(tab, "c1")
   tab.click("Hint")
   tab.click("Edit a copy")
@@ -157,7 +158,8 @@ test "a link gives a friend the same map and name, and leaves their draft alone"
   expect copied.starts_with("http") and copied.ends_with(tab.address())
 
   friend = open_tab(tab.address(), browser: "friend")
-  expect board(friend) == board(tab) and heading(friend) == ["Homemade", name, "2"]
+  expect labels_and_arrows(friend) == labels_and_arrows(tab)
+    and heading(friend) == ["Homemade", name, "2"]
   friend.click("Make a map")
   expect drawn(friend) == first_draft and friend.value("Name") == ""
 }
@@ -167,8 +169,7 @@ fn press(tab: BrowserTab, keys: Str) {
 }
 
 test "the little map can be drawn and played with the keyboard alone" {
-  tab = open_tab("/")
-  hurry(tab)
+  tab = open_hurried("/")
   tab.reload()
   press(tab, "tab ".repeat(14) + "enter")
 

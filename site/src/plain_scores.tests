@@ -1,10 +1,10 @@
 // A plain version of the rules for help and scores, which the page is played beside.
 import random { Rng }
-import test_tabs { BrowserTab, css, open_tab, wait }
+import test_tabs { BrowserTab, css, wait }
 import ./atlas
 import ./grid { Cell, all_cells }
 import ./helpers/plain_railway { Plain }
-import ./helpers/player { best, hurry, is_helped_win, pull, pulls, says_helped }
+import ./helpers/player { best, is_helped_win, open_map, pulls, says_helped, square_at }
 import ./puzzle { Puzzle }
 
 with test_tabs
@@ -39,8 +39,7 @@ test "through any run of Start overs and Undos, each journey comes back in turn 
 // Two steps in five are pulls, and the rest are drawn from `steps`.
 fn play_at_random(seed: Int, steps: [Step]) {
   number = 1 + seed % 2
-  tab = open_tab("/?map={number}")
-  hurry(tab)
+  tab = open_map(number)
   var visit = Visit { tab, puzzle: atlas.chapters[number - 1].puzzle() }
   var rng = random.new(seed)
   for _ in 0..50 {
@@ -130,7 +129,7 @@ fn Visit.any_pull(self, edit rng: Rng) -> Cell? {
 }
 
 fn Visit.pull(edit self, gap: Cell) {
-  @tab.click(css("#square-{gap.index()}"))
+  @tab.click(square_at(gap))
   wait(5s)
   if @replay.take() is some(replayed) { @own = Journey { pulls: replayed, is_helped: true } }
   @own.pulls.push(gap)

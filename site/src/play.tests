@@ -1,5 +1,7 @@
 import test_tabs { becomes_true, css, open_tab, wait }
-import ./helpers/player { drawn_at, hurry, is_helped_win, news, pull, pulls, square }
+import ./helpers/player {
+  drawn_at, hurry, is_helped_win, is_hinted, news, open_hurried, open_map, pull, pulls, square,
+}
 import ./helpers/samples { known_pars }
 
 with test_tabs
@@ -7,8 +9,7 @@ with test_tabs
 test "following the hints wins each map at par" {
   set_time_limit(120s)
   number = each(1..=12)
-  tab = open_tab("/?map={number}")
-  hurry(tab)
+  tab = open_map(number)
   par = known_pars[number - 1]
   for _ in 0..par {
     tab.click("Hint")
@@ -25,14 +26,13 @@ test "a hint is for the map as it now stands, and goes when that changes" {
   pull(tab, "e3 g1 b6")
   tab.click("Hint")
   expect news(tab) == "Pull the marked tile, at row 2, column 5. You can finish in 1 pull."
-  expect tab.attribute(css(".hinted"), "id") == "square-11"
+  expect is_hinted(tab, "e2")
   tab.click("Undo")
   expect tab.count(css(".hinted")) == 0
 }
 
 test "a hint goes once a pull is made" {
-  tab = open_tab("/?map=3")
-  hurry(tab)
+  tab = open_map(3)
   tab.click("Hint")
   expect tab.count(css(".hinted")) == 1
   pull(tab, "g1")
@@ -48,8 +48,7 @@ test "a hint says so when it finds no way to finish" {
 }
 
 test "a hint looks as far ahead as par plus one, and no further" {
-  tab = open_tab("/?map=2")
-  hurry(tab)
+  tab = open_map(2)
   pull(tab, "d2")
   tab.click("Hint")
   expect tab.texts(css("#par")) == ["3"]
@@ -64,8 +63,7 @@ test "a hint looks as far ahead as par plus one, and no further" {
 }
 
 test "the keys for Hint and Undo do nothing when their buttons wouldn't" {
-  tab = open_tab("/")
-  hurry(tab)
+  tab = open_hurried("/")
   tab.press("z")
   expect news(tab) == "Choose a glowing tile to lay it before the engine."
   tab.click(square("c2"))
@@ -103,14 +101,13 @@ test "the replay cuts short the player's move, and marks each tile before it pul
   tab.click("Show me")
   wait(500ms)
   expect tab.count(css(".shadow")) == 0 and drawn_at(tab, 40) == "translate(550.0 550.0)"
-  expect tab.attribute(css(".hinted"), "id") == "square-4" and pulls(tab) == "0"
+  expect is_hinted(tab, "e1") and pulls(tab) == "0"
   expect news(tab) == "This is the recorded journey."
   expect tab.count(css(".open")) == 0 and tab.is_disabled("Hint")
 }
 
 test "Undo and Start over each stop the replay" {
-  tab = open_tab("/?map=2")
-  hurry(tab)
+  tab = open_map(2)
   tab.click("Show me")
   expect becomes_true(10s, () => pulls(tab) == "2")
   (button, pulls_left) = each(("Undo", "1"), ("Start over", "0"))
@@ -121,8 +118,7 @@ test "Undo and Start over each stop the replay" {
 
 test "neither a win nor a dead end is announced until the train has stopped" {
   (map, earlier, last, sign) = each((1, "c2", "e5", ".arrival"), (2, "f6 e1 d2", "d2", ".urged"))
-  tab = open_tab("/?map={map}")
-  hurry(tab)
+  tab = open_map(map)
   pull(tab, earlier)
   tab.click(square(last))
   wait(1s)
@@ -193,16 +189,14 @@ test "stopping the replay in its last move doesn't win the map" {
 }
 
 test "a journey that's nearly done outlasts a reload" {
-  tab = open_tab("/?map=12")
-  hurry(tab)
+  tab = open_map(12)
   pull(tab, "d4 a1 d4 a2 d5 g5 g6")
   tab.reload()
   expect pulls(tab) == "7"
 }
 
 test "a journey outlasts a look at another map" {
-  tab = open_tab("/?map=3")
-  hurry(tab)
+  tab = open_map(3)
   pull(tab, "e3 g1")
   tab.click("Map 4, Second Hand")
   tab.back()
@@ -210,8 +204,7 @@ test "a journey outlasts a look at another map" {
 }
 
 test "the player can go back to their journey after Show me" {
-  tab = open_tab("/?map=3")
-  hurry(tab)
+  tab = open_map(3)
   pull(tab, "e3 g1")
   tab.click("Show me")
   wait(20s)

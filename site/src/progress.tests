@@ -1,5 +1,7 @@
 import test_tabs { css, open_tab, wait }
-import ./helpers/player { hurry, news, pull, pulls, says_helped, square, stop_label }
+import ./helpers/player {
+  hurry, is_hinted, news, open_hurried, open_map, pull, pulls, says_helped, square, stop_label,
+}
 import ./helpers/samples { known_pars }
 import ./helpers/saved { open_with_saved, progress_key }
 
@@ -19,13 +21,11 @@ test "finishing at par earns three stars, and leads on to the next map" {
 }
 
 test "a longer journey earns fewer stars, and never replaces a better one" {
-  tab = open_tab("/?map=3")
-  hurry(tab)
+  tab = open_map(3)
   pull(tab, "e3 g1 b6 e2")
   expect tab.texts(css(".verdict")) == ["4 pulls. It can be done in 3."]
   expect tab.count(css(".arrival .lit")) == 2 and tab.texts(css("#best")) == ["4"]
-  expect tab.name_of(css("nav [aria-current='page']"))
-    == "Map 3, The Wandering Platform, 2 of 3 stars"
+  expect stop_label(tab) == "Map 3, The Wandering Platform, 2 of 3 stars"
   tab.click("Play it again")
   pull(tab, "e3 b6 e6")
   tab.click("Play it again")
@@ -54,8 +54,7 @@ test "a win counts even if the player leaves before the train gets in" {
 
 test "each map leads on to the next, and the last to an uncharted one" {
   set_time_limit(120s)
-  tab = open_tab("/?map=11")
-  hurry(tab)
+  tab = open_map(11)
   pull(tab, atlas.chapters[10].journey)
   expect not tab.is_visible("A new map")
   tab.click("Next map")
@@ -69,8 +68,7 @@ test "each map leads on to the next, and the last to an uncharted one" {
 test "the card that's shown for a win keeps to the half of the map that the engine isn't in" {
   // These journeys end in the third row and the fourth.
   (number, high_cards) = each((1, 0), (6, 1))
-  tab = open_tab("/?map={number}")
-  hurry(tab)
+  tab = open_map(number)
   pull(tab, atlas.chapters[number - 1].journey)
   expect tab.count(css(".arrival")) == 1 and tab.count(css(".arrival.high")) == high_cards
 }
@@ -83,8 +81,7 @@ test "a visit begins at the last map if only that is left, and at the first if n
 }
 
 test "two tabs that win at the same time keep each other's scores" {
-  (first, second) = (open_tab("/?map=1"), open_tab("/?map=2"))
-  hurry(first)
+  (first, second) = (open_map(1), open_tab("/?map=2"))
   pull(first, "c2")
   pull(second, "e1 d6")
   first.click(square("e5"))
@@ -94,8 +91,7 @@ test "two tabs that win at the same time keep each other's scores" {
 }
 
 test "another tab's win doesn't take a player away from the map that they're on" {
-  (idle, busy) = (open_tab("/"), open_tab("/"))
-  hurry(idle)
+  (idle, busy) = (open_hurried("/"), open_tab("/"))
   pull(idle, "c2")
   pull(busy, "c2 e5")
   expect idle.address() == "/?map=1" and pulls(idle) == "1"
@@ -113,7 +109,7 @@ test "the game can be won though its saved scores are damaged, or can't be writt
 test "a saved best that's below par counts as none, and the next win replaces it" {
   tab = open_with_saved(progress_key, "\{\"best\":[[1,2],[2,{each(-5, 2)}]]}")
   expect tab.address() == "/?map=2" and tab.count(css("#best")) == 0
-  expect tab.name_of(css("nav [aria-current='page']")) == "Map 2, Round the Bend"
+  expect stop_label(tab) == "Map 2, Round the Bend"
   expect tab.count(css("nav .lit")) == 3 and tab.count(css("nav .finished")) == 1
   hurry(tab)
   pull(tab, "e1 d6 b1")
@@ -166,10 +162,9 @@ test "whatever is saved, the page shows just those bests that a journey could ha
 }
 
 test "a win with help finishes the map without a best, and a later win can still earn one" {
-  tab = open_tab("/")
-  hurry(tab)
+  tab = open_hurried("/")
   tab.click("Hint")
-  expect tab.attribute(css(".hinted"), "id") == tab.attribute(square("c2"), "id")
+  expect is_hinted(tab, "c2")
   expect says_helped(tab) and tab.is_enabled("Start over")
   pull(tab, "c2 e5")
   expect tab.count(css("#best, .lit")) == 0 and tab.count(css("nav .finished")) == 1
@@ -194,8 +189,7 @@ test "a win with help doesn't replace a best that's below par, or make it count"
 }
 
 test "only watching the replay finishes nothing" {
-  tab = open_tab("/")
-  hurry(tab)
+  tab = open_hurried("/")
   tab.click("Show me")
   wait(20s)
   expect tab.is_visible("Now you try") and stop_label(tab) == "Map 1, First Light"

@@ -2,18 +2,12 @@
 import test_tabs { BrowserTab, css, open_tab, wait }
 import ./atlas
 import ./helpers/player {
-  best, hurry, is_helped_win, news, pull, pulls, says_helped, square, stop_label,
+  best, is_helped_win, news, open_map, pull, pulls, says_helped, square, stop_label,
 }
 
 with test_tabs
 
 const is_back = "Your journey is back."
-
-fn open_map(number: Int) -> BrowserTab {
-  tab = open_tab("/?map={number}")
-  hurry(tab)
-  tab
-}
 
 fn has_engine(tab: BrowserTab, name: Str, facing: Str) -> Bool {
   tab.name_of(square(name)).contains("engine facing {facing}")

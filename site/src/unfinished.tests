@@ -1,12 +1,13 @@
 import test_tabs { css, open_tab, wait }
-import ./helpers/player { best, hurry, is_helped_win, news, pull, pulls, square }
+import ./helpers/player {
+  best, hurry, is_helped_win, is_hinted, news, open_hurried, open_map, pull, pulls, square,
+}
 import ./helpers/saved { journeys_key, open_with_saved }
 
 with test_tabs
 
 test "a pull is kept though the train is still moving, and the journey can go on to win" {
-  tab = open_tab("/")
-  hurry(tab)
+  tab = open_hurried("/")
   tab.click(square("c2"))
   expect tab.stored(:local, journeys_key)
     == `{"journeys":[[{"chapter":1},[{"row":1,"column":2}]]],"helped":[]}`
@@ -17,8 +18,7 @@ test "a pull is kept though the train is still moving, and the journey can go on
 }
 
 test "nothing is kept of a journey that's won, undone or started over" {
-  tab = open_tab("/")
-  hurry(tab)
+  tab = open_hurried("/")
   pull(tab, "c2")
   tab.click(each(square("e5"), "Undo", "Start over"))
   tab.reload()
@@ -26,8 +26,7 @@ test "nothing is kept of a journey that's won, undone or started over" {
 }
 
 test "a journey that was left at a dead end says so again" {
-  tab = open_tab("/?map=2")
-  hurry(tab)
+  tab = open_map(2)
   pull(tab, "f6 e1 d2 d2")
   tab.reload()
   expect news(tab)
@@ -35,8 +34,7 @@ test "a journey that was left at a dead end says so again" {
 }
 
 test "the way back from the replay is offered only while there's a journey to go back to" {
-  tab = open_tab("/?map=3")
-  hurry(tab)
+  tab = open_map(3)
   tab.click("Show me")
   expect not tab.is_visible("Back to my journey")
   tab.click("Stop")
@@ -55,8 +53,7 @@ test "the way back from the replay is offered only while there's a journey to go
 }
 
 test "tabs that play at once keep their own games, and the last move on each map is saved" {
-  tabs = [open_tab("/?map=3"), open_tab("/?map=3"), open_tab("/?map=2")]
-  hurry(tabs[0])
+  tabs = [open_map(3), open_tab("/?map=3"), open_tab("/?map=2")]
   pull(tabs[0], "e3")
   for place, name in ["g1", "g1", "e1"] { tabs[place].click(square(name)) }
   wait(5s)
@@ -76,8 +73,7 @@ test "a saved journey goes only as far as the rules allow, and a damaged one now
 }
 
 test "a journey outlasts a look at another map even if it can't be written" {
-  tab = open_tab("/")
-  hurry(tab)
+  tab = open_hurried("/")
   tab.set_storage_full(true)
   pull(tab, "c2")
   tab.click("Map 2, Round the Bend")
@@ -86,11 +82,10 @@ test "a journey outlasts a look at another map even if it can't be written" {
 }
 
 test "a journey stays helped at its start, through a reload and a look at another map" {
-  tab = open_tab("/?map=2")
-  hurry(tab)
+  tab = open_map(2)
   pull(tab, "e1")
   tab.click("Hint")
-  expect tab.attribute(css(".hinted"), "id") == tab.attribute(square("d6"), "id")
+  expect is_hinted(tab, "d6")
   tab.click("Undo")
   tab.reload()
   tab.set_frame_rate(4)
@@ -104,8 +99,7 @@ test "a journey stays helped at its start, through a reload and a look at anothe
 
 test "the journey that Show me set aside comes back as helped as it was, and no more" {
   has_hint = each(false, true)
-  tab = open_tab("/?map=3")
-  hurry(tab)
+  tab = open_map(3)
   pull(tab, "e3")
   if has_hint { tab.click("Hint") }
   tab.click("Show me")
@@ -118,8 +112,7 @@ test "the journey that Show me set aside comes back as helped as it was, and no 
 }
 
 test "there's a way back to a helped journey that has no pulls, even if it can't be written" {
-  tab = open_tab("/")
-  hurry(tab)
+  tab = open_hurried("/")
   tab.set_storage_full(each(false, true))
   tab.click("Hint")
   tab.click("Show me")
@@ -129,8 +122,7 @@ test "there's a way back to a helped journey that has no pulls, even if it can't
 }
 
 test "a hint in the replay's game leaves the player's own journey alone" {
-  tab = open_tab("/")
-  hurry(tab)
+  tab = open_hurried("/")
   pull(tab, "e5")
   tab.click("Show me")
   tab.click("Stop")
@@ -141,8 +133,7 @@ test "a hint in the replay's game leaves the player's own journey alone" {
 }
 
 test "two tabs on one map each keep their own help, and the last to act is saved with its own" {
-  tabs = [open_tab("/"), open_tab("/")]
-  hurry(tabs[0])
+  tabs = [open_hurried("/"), open_tab("/")]
   tabs[0].click("Hint")
   last = each(0, 1)
   pull(tabs[1 - last], "c2")

@@ -1,6 +1,6 @@
 import test_tabs { BrowserTab, css, open_tab, wait }
 import ./helpers/maker { alder_label, draw, draw_little_map, drawn, first_draft, open_workshop }
-import ./helpers/player { hurry, is_drawn_as, news, pull, pulls, says_helped }
+import ./helpers/player { is_drawn_as, news, open_map, pull, pulls, says_helped }
 import ./helpers/saved { draft_key }
 import ./tile { all_terrains }
 import ./words
@@ -84,8 +84,7 @@ test "one visit to the name is one step for Undo, and its letters aren't shortcu
 }
 
 test "the browser's Back ends a visit to the name, though the cursor is still in it" {
-  tab = open_tab("/?map=3")
-  hurry(tab)
+  tab = open_map(3)
   tab.click("Make a map")
   tab.type("Name", "Fenland")
   expect tab.is_focused("Name")
@@ -169,8 +168,7 @@ test "Undo goes back more than a thousand changes" {
 }
 
 test "the game's keys don't reach the journey that's put away" {
-  tab = open_tab("/?map=3")
-  hurry(tab)
+  tab = open_map(3)
   pull(tab, "e3")
   tab.click("Make a map")
   for key in ["z", "h", "r"] { tab.press(key) }
@@ -179,8 +177,7 @@ test "the game's keys don't reach the journey that's put away" {
 }
 
 test "the replay stops at the workshop's door, and the player's own journey comes back after it" {
-  tab = open_tab("/?map=3")
-  hurry(tab)
+  tab = open_map(3)
   pull(tab, "g1")
   tab.click("Show me")
   wait(2s)

@@ -1,15 +1,13 @@
 // What the page tests do in the workshop, and read from it.
-import test_tabs { BrowserTab, css, open_tab }
-import ../grid { all_cells }
-import ./player { hurry, square }
+import test_tabs { BrowserTab }
+import ./player { open_hurried, square, square_labels }
 
 // The palette's labels for two of its tiles.
 pub const straight_label = "straight from west to east"
 pub const alder_label = "Alder station, west to east"
 
 pub fn open_workshop() -> BrowserTab {
-  tab = open_tab("/")
-  hurry(tab)
+  tab = open_hurried("/")
   tab.click("Make a map")
   tab
 }
@@ -27,8 +25,7 @@ pub fn draw_little_map(tab: BrowserTab) {
 
 // The labels of the squares that aren't bare meadow.
 pub fn drawn(tab: BrowserTab) -> List<Text> {
-  labels = all_cells.map(cell => tab.name_of(css("#square-{cell.index()}")))
-  labels.filter(label => not label.ends_with(": meadow"))
+  square_labels(tab).filter(label => not label.ends_with(": meadow"))
 }
 
 pub const first_draft: List<Text> = [

@@ -1,11 +1,40 @@
 // What the page tests do to the map, and read from it.
-import test_tabs { BrowserTab, css, wait }
-import ../sketch
+import test_tabs { BrowserTab, css, open_tab, wait }
+import ../grid { Cell, all_cells }
 import ../tile { Terrain }
+import ./samples { cell }
 
-pub fn square(name: Str) -> Text {
-  cells = sketch.read_cells(name) else panic("{name} isn't a square")
-  css("#square-{cells[0].index()}")
+// Makes a long game cheap to test. Without sound, it doesn't need a real browser. The tabs of one
+// browser share that setting, so hurry only the first of them, or it's turned on again.
+pub fn hurry(tab: BrowserTab) {
+  tab.click("Sound")
+  tab.set_frame_rate(4)
+}
+
+pub fn open_hurried(address: Str) -> BrowserTab {
+  tab = open_tab(address)
+  hurry(tab)
+  tab
+}
+
+// Opens one of the twelve, hurried.
+pub fn open_map(number: Int) -> BrowserTab { open_hurried("/?map={number}") }
+
+pub fn id_of(at: Cell) -> Text { "square-{at.row * 7 + at.column}" }
+
+pub fn square_at(at: Cell) -> Text { css("#{id_of(at)}") }
+
+pub fn square(name: Str) -> Text { square_at(cell(name)) }
+
+// What each square says is on it, in reading order.
+pub fn square_labels(tab: BrowserTab) -> List<Text> {
+  all_cells.map(at => tab.name_of(square_at(at)))
+}
+
+pub fn is_glowing(tab: BrowserTab, at: Cell) -> Bool { tab.count(css("#{id_of(at)}.open")) == 1 }
+
+pub fn is_hinted(tab: BrowserTab, name: Str) -> Bool {
+  tab.attribute(css(".hinted"), "id") == id_of(cell(name))
 }
 
 // Pulls each of the squares, such as "c2 e5", and lets the train come to rest.
@@ -78,12 +107,6 @@ const curve = "M0 -50 A50 50 0 0 0 50 0"
 
 fn track(degrees: Int, bed: Str) -> Text {
   ".turf + .track[transform='rotate({degrees})'] > .ballast[d='{bed}']"
-}
-
-// Makes a long game cheap to test. Without sound, it doesn't need a real browser.
-pub fn hurry(tab: BrowserTab) {
-  tab.click("Sound")
-  tab.set_frame_rate(4)
 }
 
 // The ticket's label, its title and its par.

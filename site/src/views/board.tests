@@ -4,15 +4,16 @@ import ../atlas
 import ../design { Design }
 import ../grid { all_cells }
 import ../helpers/plain_railway { Plain }
-import ../helpers/player { hurry, is_drawn_as, padlocked_rows, pull, pulls }
+import ../helpers/player {
+  is_drawn_as, is_glowing, open_hurried, open_map, padlocked_rows, pull, pulls, square_at,
+}
 import ../helpers/samples { drawn_on, little_map, with_train }
 import ../outing { Outing, Place }
 
 with test_tabs
 
 test "a row keeps its padlock until the last coach has left it" {
-  tab = open_tab("/?map=7")
-  hurry(tab)
+  tab = open_map(7)
   expect padlocked_rows(tab) == [6]
   pull(tab, "e5 b3")
   expect padlocked_rows(tab) == [4, 5, 6]
@@ -50,9 +51,8 @@ test "the page shows what the plain rules say, through a wandering game and then
   set_time_limit(120s)
   number = each(1..=12)
   puzzle = atlas.chapters[number - 1].puzzle()
-  var game = Match { tab: open_tab("/?map={number}"), plain: plain_railway.from(puzzle.start) }
+  var game = Match { tab: open_map(number), plain: plain_railway.from(puzzle.start) }
   var rng = random.new(number)
-  hurry(game.tab)
   for _ in 0..20 { game.make(any_step(game.plain, edit rng)) }
   game.make(:start_over)
   for gap in puzzle.journey { game.make(:pull(gap)) }
@@ -87,9 +87,8 @@ test "whatever interrupts a game, the player gets it back, with all that they co
     (4, Place.homemade(round_a_bend())),
   )
   start = Outing(place).puzzle.start
-  var game = Match { tab: open_tab("/{place.address()}"), plain: plain_railway.from(start) }
+  var game = Match { tab: open_hurried("/{place.address()}"), plain: plain_railway.from(start) }
   var rng = random.new(seed)
-  hurry(game.tab)
   for interruption in rng.sample(interruptions + interruptions, 2 * interruptions.size) {
     game.make(any_step(game.plain, edit rng))
     if game.plain.waiting.is_empty() { game.make(:undo) }
@@ -105,9 +104,8 @@ test "on every kind of map, Undo shows each dropped journey just as it was" {
   set_time_limit(120s)
   place = each(Place.chapter(12), Place.uncharted(2), Place.homemade(round_a_bend()))
   start = Outing(place).puzzle.start
-  var game = Match { tab: open_tab("/{place.address()}"), plain: plain_railway.from(start) }
+  var game = Match { tab: open_hurried("/{place.address()}"), plain: plain_railway.from(start) }
   var rng = random.new(5)
-  hurry(game.tab)
   for _ in 0..3 {
     for _ in 0..5 { game.make(any_step(game.plain, edit rng)) }
     if game.plain.waiting.is_empty() { game.make(:undo) }
@@ -188,7 +186,7 @@ fn Match.make(edit self, step: Step) {
 }
 
 fn Match.click(edit self, gap: Cell) {
-  @tab.click(css("#square-{gap.index()}"))
+  @tab.click(square_at(gap))
   next = @plain.after(gap.row, gap.column) else return
   @earlier.push(replace(edit @plain, next))
 }
@@ -217,7 +215,7 @@ fn expect_shown(tab: BrowserTab, plain: Plain) {
 
   open = allowed(plain)
   expect tab.count(css(".open")) == open.size
-  for cell in open { expect tab.count(css("#square-{cell.index()}.open")) == 1 }
+  for cell in open { expect is_glowing(tab, cell) }
 
   rows: List<Int> = [1, 2, 3, 4, 5, 6]
   expect padlocked_rows(tab) == rows.filter(row => plain.cars.any(car => car.0 == row - 1))

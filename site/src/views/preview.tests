@@ -1,5 +1,6 @@
 import test_tabs { css, open_tab }
-import ../helpers/player { hurry, is_drawn_as, pull, square }
+import ../helpers/player { is_drawn_as, is_glowing, open_map, pull, square }
+import ../helpers/samples { cell }
 
 with test_tabs
 
@@ -13,8 +14,7 @@ test "the preview shows the pulled rails before the engine, and the ground there
 }
 
 test "if the engine faces the pulled row, the filler is what will have slid before it" {
-  tab = open_tab("/?map=5")
-  hurry(tab)
+  tab = open_map(5)
   pull(tab, "g1 c2")
   expect tab.name_of(css(".site")) == "row 4, column 4: lake"
   tab.hover(square("f4"))
@@ -26,8 +26,7 @@ test "if the engine faces the pulled row, the filler is what will have slid befo
 }
 
 test "nothing fills the far end if the new rails go there" {
-  tab = open_tab("/?map=10")
-  hurry(tab)
+  tab = open_map(10)
   pull(tab, "d3")
   tab.hover(square("g2"))
   expect tab.attribute(css(".ghost-track"), "transform") == "translate(50 150)"
@@ -57,7 +56,7 @@ test "the preview doesn't follow the player to another map" {
   tab.click("Map 2, Round the Bend")
   tab.focus(square("c2"))
   tab.back()
-  expect tab.count(css("#square-9.open")) == 1 and tab.count(css(".preview")) == 0
+  expect is_glowing(tab, cell("c2")) and tab.count(css(".preview")) == 0
 }
 
 test "old track before the engine is covered, so that only the new tile shows there" {

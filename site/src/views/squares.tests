@@ -1,5 +1,5 @@
-import test_tabs { BrowserTab, open_tab, wait }
-import ../helpers/player { hurry, news, pulls, square }
+import test_tabs { BrowserTab, wait }
+import ../helpers/player { news, open_map, pulls, square }
 
 with test_tabs
 
@@ -24,8 +24,7 @@ fn choose(tab: BrowserTab, target: Str, gesture: Gesture) {
 test "each way of choosing a tile makes just one pull, with or without the animation" {
   set_time_limit(120s)
   gesture = each(Gesture.all)
-  tab = open_tab("/?map=2")
-  hurry(tab)
+  tab = open_map(2)
   tab.set_reduced_motion(each(false, true))
 
   // Track that can be pulled slides into this square, and then a station, which can't.
