@@ -61,6 +61,12 @@ def homemade(marks):
 LITTLE_MAP = homemade("mmHmmmm mmmmmmm HHmmAmm mmmmmmm mmmmHmm mmmmmmm WWWWWW b3E1")
 
 
+def square(name):
+    """The selector for a square, which is named by its column and its row, such as "c2"."""
+    column, row = name
+    return f"#square-{(int(row) - 1) * 7 + 'abcdefg'.index(column)}"
+
+
 class QuietHandler(http.server.SimpleHTTPRequestHandler):
     def log_message(self, *_):
         pass
@@ -152,23 +158,22 @@ class Tab:
     def go(self, steps):
         self.navigate("Page.navigateToHistoryEntry", entryId=self.history()[steps]["id"])
 
-    def click(self, selector):
+    def choose(self, selector):
+        """Clicks it with the mouse, and waits until the page has drawn its answer."""
         box = f"document.querySelector({selector!r}).getBoundingClientRect()"
         x, y = self.run(f"{box}.x + {box}.width / 2"), self.run(f"{box}.y + {box}.height / 2")
         for kind in ["mousePressed", "mouseReleased"]:
             self.send("Input.dispatchMouseEvent", type=kind, x=x, y=y, button="left", clickCount=1)
-
-    def choose(self, selector):
-        self.click(selector)
         self.settle()
 
     def choose_map(self, number):
         self.choose(f"nav a[href='?map={number}']")
 
     def pull(self, names):
-        """Pulls each of the squares, such as "c2 e5". Motion has to be reduced."""
-        for column, row in names.split():
-            self.choose(f"#square-{(int(row) - 1) * 7 + 'abcdefg'.index(column)}")
+        """Pulls each of the squares, such as "c2 e5". It doesn't wait for the train to stop, so
+        motion has to be reduced for more than one."""
+        for name in names.split():
+            self.choose(square(name))
 
     def press(self, key):
         for kind in ["keyDown", "keyUp"]:
@@ -201,7 +206,7 @@ class BuiltSite(unittest.TestCase):
             self.tab.set_media({**theme, "prefers-reduced-motion": "reduce"})
             self.tab.visit("/?map=6")
             self.tab.press("r")
-            self.tab.click("#square-22")  # This pull serves Bramble.
+            self.tab.pull("b4")  # This pull serves Bramble.
             self.tab.press("h")
             self.tab.wait_for(".hinted")
             for mark in ["hinted", "open", "site", "held", "served"]:
@@ -222,7 +227,7 @@ class BuiltSite(unittest.TestCase):
     def test_a_link_that_cannot_be_copied_is_shown_and_selected(self):
         self.tab.visit(LITTLE_MAP)
         self.tab.run(LOCKED_CLIPBOARD)
-        self.tab.click(".map-tools button + button")
+        self.tab.choose(".map-tools button + button")
         self.tab.wait_for(".map-tools input:focus")
         self.assertEqual(self.tab.run("getSelection().toString()"), self.tab.run("location.href"))
         self.assertEqual(self.tab.text(".map-tools [role=status]"), "")
@@ -244,19 +249,19 @@ class BuiltSite(unittest.TestCase):
         # Pulling f4 takes away the only way over the lakes.
         self.tab.set_media({"prefers-reduced-motion": "reduce"})
         self.tab.visit(homemade("ZXXXXXX XXXXXXX HHmmmmm oooooXo mmmmmam XXXXXXX WWWWWW b3E1"))
-        self.tab.click("#square-26")
+        self.tab.pull("f4")
         self.assertIn("too many ways", answer_to(self.tab.press, "h"))
-        self.tab.click(".map-tools button")
+        self.tab.choose(".map-tools button")
         self.tab.wait_for(".palette")
-        self.tab.click("#square-0")  # A straight takes the place of the only curve.
-        self.assertIn("too many ways", answer_to(self.tab.click, ".finish .primary"))
+        self.tab.choose(square("a1"))  # A straight takes the place of the only curve.
+        self.assertIn("too many ways", answer_to(self.tab.choose, ".finish .primary"))
 
     def test_each_sound_of_a_game_reaches_the_speaker(self):
         self.tab.visit("/?map=1")
         self.tab.run(EAR)
-        self.tab.click("#square-9")
-        self.tab.wait_for("#square-18.site")  # The train has stopped.
-        self.tab.click("#square-32")
+        self.tab.pull("c2")
+        self.tab.wait_for(square("e3") + ".site")  # The train has stopped.
+        self.tab.pull("e5")
         self.tab.wait_for(".arrival")
         self.assertGreater(self.tab.run("loudest"), 0.05)
         first_pitches = dict(lift=260, clack=880, thud=170, chuff=130, bell=1046.5, whistle=587.3)
