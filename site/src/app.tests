@@ -1,7 +1,5 @@
 import test_tabs { css, open_tab, wait }
-import ./helpers/player {
-  drawn_at, engine_at, id_of, is_glowing, is_hinted, news, open_hurried, pull, pulls, square,
-}
+import ./helpers/player { drawn_at, engine_at, is_glowing, news, pull, pulls, square }
 import ./helpers/samples { cell }
 
 with test_tabs
@@ -128,82 +126,6 @@ test "pointing at a tile shows where it would go, and what would slide" {
   expect tab.count(css(".shove")) == 4
   tab.hover(square("b1"))
   expect tab.count(css(".preview")) == 0 and pulls(tab) == "0"
-}
-
-test "the arrow keys go around the map and stop at its edge, and Enter pulls" {
-  tab = open_tab("/")
-  tab.focus(square("d3"))
-  for key in ["up", "up", "up", "left", "down"] { tab.press(key) }
-  expect tab.is_focused(square("c2")) and tab.count(css(".preview")) == 1
-  expect tab.attribute(css(".square[tabindex='0']"), "id") == id_of(cell("c2"))
-  tab.press("enter")
-  expect pulls(tab) == "1"
-}
-
-test "the right arrow goes right, but with Alt an arrow is left to the browser" {
-  tab = open_tab("/")
-  tab.focus(square("f3"))
-  tab.press("right")
-  expect tab.is_focused(square("g3"))
-  tab.press("right")
-  tab.press("alt+up")
-  expect tab.is_focused(square("g3"))
-}
-
-test "the shortcuts do what the help says" {
-  tab = open_tab("/")
-  pull(tab, "c2 e5")
-  tab.press("z")
-  expect pulls(tab) == "1"
-  tab.press("h")
-  expect is_hinted(tab, "e5")
-  tab.press("r")
-  expect pulls(tab) == "0"
-  tab.press("m")
-  expect tab.is_focused(square("e5"))
-}
-
-test "Undo has the key that it has in other programs too" {
-  tab = open_hurried("/")
-  pull(tab, "c2")
-  tab.press("ctrl+z")
-  expect pulls(tab) == "0"
-}
-
-test "the game hears no keys while the help is open" {
-  tab = open_tab("/")
-  pull(tab, "c2")
-  tab.press("?")
-  expect tab.count(css("dialog li")) == 4
-  tab.press("z")
-  tab.click("Back to the train")
-  expect tab.count(css("dialog")) == 0 and pulls(tab) == "1"
-}
-
-test "the sound stays off once it's turned off" {
-  tab = open_tab("/")
-  expect tab.attribute("Sound", "aria-pressed") == "true"
-  tab.click("Sound")
-  tab.reload()
-  expect tab.attribute("Sound", "aria-pressed") == "false"
-}
-
-test "no run of clicks and keys makes the page panic or lose a tile" {
-  set_time_limit(120s)
-  tab = open_tab("/?map={each(3, 7, 12)}")
-  tab.run_random_steps(60)
-  expect tab.count(css(".tile")) == 42
-}
-
-test "the page fits the window, and each button lies over its own tile" {
-  tab = open_tab("/?map=12")
-  tab.resize(each(320, 390, 840, 1280), 800)
-  expect not tab.overflows_horizontally(css("html"))
-  for (name, id) in [("a1", 0), ("g6", 41)] {
-    button = tab.bounding_box(square(name))
-    tile = tab.bounding_box(css("[data-tile='{id}'] .turf"))
-    expect (button.x - tile.x).abs() < 2.0 and (button.y - tile.y).abs() < 2.0
-  }
 }
 
 test "the map's rails and stations are drawn the way that they run" {

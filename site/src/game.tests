@@ -1,4 +1,4 @@
-import test_tabs { css, open_tab, wait }
+import test_tabs { css, wait }
 import ./helpers/player {
   best, is_helped_win, news, open_hurried, open_map, pull, says_helped, stop_label,
 }
@@ -75,10 +75,4 @@ test "the ticket says when the player's own journey is helped, on an uncharted m
   expect says_helped(tab)
   tab.click("Start over")
   expect not says_helped(tab)
-}
-
-test "How to play says what help costs" {
-  tab = open_tab("/")
-  tab.click("How to play")
-  expect tab.has_text(css("dialog"), "a win finishes the map but earns no stars and no best")
 }

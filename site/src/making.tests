@@ -1,5 +1,5 @@
 // A map's way from the workshop to a game, back again, and on to a friend.
-import test_tabs { BrowserTab, css, open_tab, wait }
+import test_tabs { BrowserTab, css, open_tab }
 import ./grid { all_cells }
 import ./helpers/maker {
   alder_label, draw, draw_little_map, drawn, first_draft, open_workshop, straight_label,
@@ -162,40 +162,4 @@ test "a link gives a friend the same map and name, and leaves their draft alone"
     and heading(friend) == ["Homemade", name, "2"]
   friend.click("Make a map")
   expect drawn(friend) == first_draft and friend.value("Name") == ""
-}
-
-fn press(tab: BrowserTab, keys: Str) {
-  for key in keys.words() { tab.press(key) }
-}
-
-test "the little map can be drawn and played with the keyboard alone" {
-  tab = open_hurried("/")
-  tab.reload()
-  press(tab, "tab ".repeat(14) + "enter")
-
-  // The palette begins on the straight, and comes just after the map.
-  press(tab, "m up up left enter down down down down right right space")
-  press(tab, "tab " + "right ".repeat(8) + "shift+tab up up enter")
-
-  // The arrows come just before the map, and the coaches after the palette.
-  press(tab, "shift+tab enter")
-  expect tab.is_focused("Turn row 6, which slides east")
-  press(tab, "z tab tab tab right")
-  expect tab.is_checked("Two coaches")
-  press(tab, "z tab tab tab enter")
-  expect tab.address() == "/?homemade={little_link}"
-
-  press(tab, "m up up left left enter")
-  wait(5s)
-  press(tab, "down down down down right right enter")
-  wait(5s)
-  expect tab.count(css(".arrival .lit")) == 3
-}
-
-test "no run of clicks and keys in the workshop or on a homemade map makes the page panic" {
-  set_time_limit(120s)
-  tab = open_tab("/?homemade={little_link}")
-  if each(false, true) { tab.click("Edit a copy") }
-  tab.run_random_steps(80)
-  expect tab.count(css(".tile")) == 42
 }

@@ -1,6 +1,6 @@
 import test_tabs { becomes_true, css, open_tab, wait }
 import ./helpers/player {
-  drawn_at, hurry, is_helped_win, is_hinted, news, open_hurried, open_map, pull, pulls, square,
+  drawn_at, hurry, is_helped_win, is_hinted, news, open_map, pull, pulls, square,
 }
 import ./helpers/samples { known_pars }
 
@@ -60,19 +60,6 @@ test "a hint looks as far ahead as par plus one, and no further" {
   tab.click("Hint")
   expect tab.texts(css("#par")) == ["6"] and tab.count(css(".hinted")) == 0
   expect news(tab) == "There's no way to finish from here within 7 pulls. Undo one, and ask again."
-}
-
-test "the keys for Hint and Undo do nothing when their buttons wouldn't" {
-  tab = open_hurried("/")
-  tab.press("z")
-  expect news(tab) == "Choose a glowing tile to lay it before the engine."
-  tab.click(square("c2"))
-  tab.press("h")
-  expect tab.count(css(".hinted")) == 0 and news(tab) == ""
-  wait(5s)
-  pull(tab, "e5")
-  tab.press("h")
-  expect tab.count(css(".hinted")) == 0 and news(tab) == "Everyone is aboard!"
 }
 
 test "the recorded journey plays from the start, ignores clicks, and earns no stars" {

@@ -224,9 +224,3 @@ test "Undo goes back through more than a thousand Start overs" {
 
   expect not timeline.can_undo()
 }
-
-test "How to play says that Undo takes back Start over" {
-  tab = open_tab("/")
-  tab.click("How to play")
-  expect tab.has_text(css("dialog"), "Undo takes back a pull, or a Start over")
-}

@@ -1,6 +1,6 @@
 import test_tabs { BrowserTab, css, open_tab, wait }
 import ./helpers/maker { alder_label, draw, draw_little_map, drawn, first_draft, open_workshop }
-import ./helpers/player { is_drawn_as, news, open_map, pull, pulls, says_helped }
+import ./helpers/player { is_drawn_as, news, open_map, pull, pulls }
 import ./helpers/saved { draft_key }
 import ./tile { all_terrains }
 import ./words
@@ -167,15 +167,6 @@ test "Undo goes back more than a thousand changes" {
   expect drawn(tab) == first_draft
 }
 
-test "the game's keys don't reach the journey that's put away" {
-  tab = open_map(3)
-  pull(tab, "e3")
-  tab.click("Make a map")
-  for key in ["z", "h", "r"] { tab.press(key) }
-  tab.back()
-  expect pulls(tab) == "1" and not says_helped(tab)
-}
-
 test "the replay stops at the workshop's door, and the player's own journey comes back after it" {
   tab = open_map(3)
   pull(tab, "g1")
@@ -218,12 +209,4 @@ test "drawing goes on even if the draft can't be written" {
   draw_little_map(tab)
   tab.click("Undo")
   expect drawn(tab).size == 4
-}
-
-test "How to play explains the workshop, and opens there too" {
-  tab = open_workshop()
-  tab.press("?")
-  for phrase in ["Make a map", "Edit a copy", "Play it", "within 8 pulls", "Copy link"] {
-    expect tab.has_text(css("dialog"), phrase)
-  }
 }

@@ -1,5 +1,8 @@
+// What the player hears.
 import test_tabs { css, open_tab, wait }
-import ./helpers/player { drawn_at, engine_at, news, pull, square }
+import ../helpers/player { drawn_at, engine_at, news, pull, square }
+import ../motion { Cue }
+import ../sound { Speaker }
 
 type Ear {}
 
@@ -45,4 +48,12 @@ test "with reduced motion, a move is over at once, and a win is still heard" {
   expect news(tab) == "The train ran 2 tiles."
   tab.click(square("c2"))
   expect tab.count(css(".arrival .lit")) == 3 and heard() == [Cue.lift, :lift, :whistle]
+}
+
+test "the sound stays off once it's turned off" {
+  tab = open_tab("/")
+  expect tab.attribute("Sound", "aria-pressed") == "true"
+  tab.click("Sound")
+  tab.reload()
+  expect tab.attribute("Sound", "aria-pressed") == "false"
 }

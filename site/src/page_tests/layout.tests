@@ -1,30 +1,31 @@
-// The page on a phone, mostly one that's held sideways.
+// How the page fits its window, on a phone that's upright or sideways, and on a desktop.
 import json
-import test_tabs { BrowserTab, css, open_blank_tab, wait }
-import ./atlas
-import ./design { Design }
-import ./helpers/maker { alder_label, draw }
-import ./helpers/player { hurry, news, pull }
-import ./helpers/samples { crowded_map, drawn_on, little_link, little_map }
-import ./helpers/saved { draft_key }
-import ./inspector { Flaw }
-import ./words
+import test_tabs { BrowserTab, css, open_blank_tab, open_tab, wait }
+import ../atlas
+import ../design { Design }
+import ../helpers/maker { alder_label, draw }
+import ../helpers/player { hurry, news, pull, square }
+import ../helpers/samples { crowded_map, drawn_on, little_link, little_map }
+import ../helpers/saved { draft_key }
+import ../inspector { Flaw }
+import ../words
 
 with test_tabs
 
-data Phone { tab: BrowserTab, width: Int, height: Int }
+// A tab, and the size of its window.
+data SizedTab { tab: BrowserTab, width: Int, height: Int }
 
-fn open_sideways(address: Str, size: (Int, Int)) -> Phone {
+fn open_sized(address: Str, size: (Int, Int)) -> SizedTab {
   (width, height) = size
   tab = open_blank_tab()
   tab.resize(width, height)
   tab.visit(address)
   hurry(tab)
-  Phone { tab, width, height }
+  SizedTab { tab, width, height }
 }
 
 // Expects that many elements, each of them inside the window.
-fn Phone.expect_on_screen(self, selector: Str, count: Int) {
+fn SizedTab.expect_on_screen(self, selector: Str, count: Int) {
   boxes = @tab.bounding_boxes(css(selector))
   expect boxes.size == count
   for box in boxes {
@@ -33,7 +34,7 @@ fn Phone.expect_on_screen(self, selector: Str, count: Int) {
   }
 }
 
-fn Phone.expect_playable(self) {
+fn SizedTab.expect_playable(self) {
   page = @tab.bounding_box(css("html"))
   expect page.x == 0.0 and page.y == 0.0  // It hasn't been scrolled.
   @expect_on_screen(".square", 42)
@@ -42,16 +43,16 @@ fn Phone.expect_playable(self) {
   expect @tab.bounding_boxes(css(".square")).all(box => box.width >= 40.0)
 }
 
-test "a game can be played to its end without scrolling" {
+test "on a sideways phone, a game can be played to its end without scrolling" {
   set_time_limit(120s)
   number = each(3, 12)
-  phone = open_sideways("/?map={number}", each((800, 360), (844, 390), (667, 375)))
-  phone.expect_playable()
-  phone.tab.click("Hint")
-  phone.expect_playable()
-  pull(phone.tab, atlas.chapters[number - 1].journey)
-  phone.expect_playable()
-  phone.expect_on_screen(".arrival .choices > *", 2)
+  sized = open_sized("/?map={number}", each((800, 360), (844, 390), (667, 375)))
+  sized.expect_playable()
+  sized.tab.click("Hint")
+  sized.expect_playable()
+  pull(sized.tab, atlas.chapters[number - 1].journey)
+  sized.expect_playable()
+  sized.expect_on_screen(".arrival .choices > *", 2)
 }
 
 type Situation = opening | refused | dead_end | replay | replay_over | won | won_with_help
@@ -77,20 +78,20 @@ fn play_up_to(tab: BrowserTab, situation: Situation) {
   }
 }
 
-test "on any phone, all that's needed to play is on the screen and uncovered, at any moment" {
+test "on any sideways phone, all that's needed to play is always on the screen and uncovered" {
   set_time_limit(120s)
   situation = each(Situation.all)
-  tab = open_sideways("/?map=2", (800, 360)).tab
+  tab = open_sized("/?map=2", (800, 360)).tab
   play_up_to(tab, situation)
   for width in [568, 640, 740, 832, 833, 896, 956] {
     for height in [320, 360, 393, 440] {
       tab.resize(width, height)
-      phone = Phone { tab, width, height }
-      phone.expect_playable()
+      sized = SizedTab { tab, width, height }
+      sized.expect_playable()
       expect not tab.overflows_horizontally(css("html"))
 
-      if situation is :replay | :replay_over { phone.expect_on_screen(".resume", 1) }
-      if situation is :replay_over | :won | :won_with_help { phone.expect_on_screen(".arrival", 1) }
+      if situation is :replay | :replay_over { sized.expect_on_screen(".resume", 1) }
+      if situation is :replay_over | :won | :won_with_help { sized.expect_on_screen(".arrival", 1) }
 
       // Only the card lies over the map, and nothing lies over anything else.
       parts = tab.bounding_boxes(css(".masthead, .news, .controls button, .ticket"))
@@ -103,7 +104,7 @@ test "on any phone, all that's needed to play is on the screen and uncovered, at
 }
 
 test "the stamp for help keeps clear of the digits above it, and the label below" {
-  tab = open_sideways("/?map=3", each((667, 375), (568, 320), (390, 800))).tab
+  tab = open_sized("/?map=3", each((667, 375), (568, 320), (390, 800))).tab
   tab.click("Hint")
   stamp = tab.bounding_box(css(".stamp"))
   for digits in tab.bounding_boxes(css(".tally dd")) {
@@ -115,35 +116,34 @@ test "the stamp for help keeps clear of the digits above it, and the label below
 
 test "the whole draft can be seen while any tile is chosen, with no scrolling from side to side" {
   set_time_limit(120s)
-  phone =
-    open_sideways("/?workshop", each((390, 800), (800, 360), (667, 375), (568, 320), (360, 640)))
+  sized = open_sized("/?workshop", each((390, 800), (800, 360), (667, 375), (568, 320), (360, 640)))
   for place in 1..=26 {
-    phone.tab.click(css(".choice:nth-child({place}) [name='tool']"))
-    phone.expect_on_screen(".square, .choice:nth-child({place}) [name='tool']", 43)
+    sized.tab.click(css(".choice:nth-child({place}) [name='tool']"))
+    sized.expect_on_screen(".square, .choice:nth-child({place}) [name='tool']", 43)
   }
 
-  expect phone.tab.bounding_boxes(css(".square")).all(box => box.width >= 40.0)
-  expect not phone.tab.overflows_horizontally(css("html"))
+  expect sized.tab.bounding_boxes(css(".square")).all(box => box.width >= 40.0)
+  expect not sized.tab.overflows_horizontally(css("html"))
 }
 
 test "what Play it says can be seen along with the draft" {
-  phone = open_sideways("/?workshop", each((390, 800), (800, 360), (667, 375)))
-  draw(phone.tab, alder_label, "b3")
-  phone.tab.click("Play it")
-  expect phone.tab.is_visible("The train must stand on loose track that joins.")
-  phone.expect_on_screen(".square, .news", 43)
+  sized = open_sized("/?workshop", each((390, 800), (800, 360), (667, 375)))
+  draw(sized.tab, alder_label, "b3")
+  sized.tab.click("Play it")
+  expect sized.tab.is_visible("The train must stand on loose track that joins.")
+  sized.expect_on_screen(".square, .news", 43)
 }
 
 test "on a small phone, Play it's refusal is on the screen" {
-  phone = open_sideways("/?workshop", each((360, 640), (375, 553), (667, 330)))
-  phone.tab.click("Play it")
-  expect news(phone.tab) == "Add a station."
-  phone.expect_on_screen(".news", 1)
-  draw(phone.tab, alder_label, "e3")
-  draw(phone.tab, "meadow", "a3")
-  phone.tab.click("Play it")
-  expect news(phone.tab) == "The train must stand on loose track that joins."
-  phone.expect_on_screen(".news", 1)
+  sized = open_sized("/?workshop", each((360, 640), (375, 553), (667, 330)))
+  sized.tab.click("Play it")
+  expect news(sized.tab) == "Add a station."
+  sized.expect_on_screen(".news", 1)
+  draw(sized.tab, alder_label, "e3")
+  draw(sized.tab, "meadow", "a3")
+  sized.tab.click("Play it")
+  expect news(sized.tab) == "The train must stand on loose track that joins."
+  sized.expect_on_screen(".news", 1)
 }
 
 const phone_sizes: List<(Int, Int)> = [
@@ -160,7 +160,7 @@ fn expect_answer_on_every_phone(tab: BrowserTab, button: Str, selector: Str, ans
     expect tab.bounding_box(css("html")).y == 0.0
     tab.press("enter")
     expect tab.texts(css(selector)) == [answer]
-    Phone { tab, width, height }.expect_on_screen(selector, 1)
+    SizedTab { tab, width, height }.expect_on_screen(selector, 1)
     expect not tab.bounding_box(css(selector)).overlaps(tab.bounding_box(css(".board")))
   }
 }
@@ -178,30 +178,30 @@ fn design_with(flaw: Flaw) -> Design {
 test "on any phone, the whole of each reason that Play it gives is on the screen" {
   set_time_limit(120s)
   flaw = each(Flaw.all)
-  tab = open_sideways("/?workshop", (360, 640)).tab
+  tab = open_sized("/?workshop", (360, 640)).tab
   tab.store(:local, draft_key, json.encode(design_with(flaw)))
   expect_answer_on_every_phone(tab, "Play it", ".news", words.explain_flaw(flaw))
 }
 
 test "on any phone, Copy link's answer is on the screen" {
   set_time_limit(120s)
-  tab = open_sideways("/?homemade={little_link}", (360, 640)).tab
+  tab = open_sized("/?homemade={little_link}", (360, 640)).tab
   expect_answer_on_every_phone(tab, "Copy link", ".map-tools p", "The link is copied.")
 }
 
 test "a homemade map with the widest name fits as any other does, there and back from the workshop" {
-  phone = open_sideways("/?homemade={little_link}", each((390, 800), (800, 360), (667, 375)))
-  phone.tab.click("Edit a copy")
-  phone.expect_on_screen(".square", 42)
-  phone.tab.type("Name", "W".repeat(30))
-  phone.tab.click("Play it")
-  phone.expect_playable()
-  expect not phone.tab.overflows_horizontally(css("html"))
-  expect not phone.tab.overflows_horizontally(css(".ticket h2"))
+  sized = open_sized("/?homemade={little_link}", each((390, 800), (800, 360), (667, 375)))
+  sized.tab.click("Edit a copy")
+  sized.expect_on_screen(".square", 42)
+  sized.tab.type("Name", "W".repeat(30))
+  sized.tab.click("Play it")
+  sized.expect_playable()
+  expect not sized.tab.overflows_horizontally(css("html"))
+  expect not sized.tab.overflows_horizontally(css(".ticket h2"))
 }
 
 test "the masthead's buttons stay on the title's line, and its stops don't run into each other" {
-  tab = open_sideways("/", (1280, 800)).tab
+  tab = open_sized("/", (1280, 800)).tab
   for (width, height) in [
     (320, 640), (360, 640), (420, 800), (560, 320), (833, 800), (1025, 800), (1366, 560),
     (1366, 660),
@@ -213,5 +213,16 @@ test "the masthead's buttons stay on the title's line, and its stops don't run i
     for place in 1..dots.size {
       expect dots[place].x - dots[place - 1].x >= dots[place].width - 0.1
     }
+  }
+}
+
+test "the page fits the window, and each button lies over its own tile" {
+  tab = open_tab("/?map=12")
+  tab.resize(each(320, 390, 840, 1280), 800)
+  expect not tab.overflows_horizontally(css("html"))
+  for (name, id) in [("a1", 0), ("g6", 41)] {
+    button = tab.bounding_box(square(name))
+    tile = tab.bounding_box(css("[data-tile='{id}'] .turf"))
+    expect (button.x - tile.x).abs() < 2.0 and (button.y - tile.y).abs() < 2.0
   }
 }
