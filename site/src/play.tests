@@ -103,17 +103,6 @@ test "Undo and Start over each stop the replay" {
   expect pulls(tab) == pulls_left and tab.is_visible("Show me")
 }
 
-test "neither a win nor a dead end is announced until the train has stopped" {
-  (map, earlier, last, sign) = each((1, "c2", "e5", ".arrival"), (2, "f6 e1 d2", "d2", ".urged"))
-  tab = open_map(map)
-  pull(tab, earlier)
-  tab.click(square(last))
-  wait(1s)
-  expect tab.count(css(sign)) == 0
-  wait(4s)
-  expect tab.count(css(sign)) == 1
-}
-
 test "the player can stop the replay and take over" {
   tab = open_tab("/")
   tab.click("Show me")

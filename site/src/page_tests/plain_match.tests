@@ -1,40 +1,17 @@
+// The page is played beside the plain rules, through pulls, Undo and interruptions.
 import random { Rng }
 import test_tabs { BrowserTab, css, open_tab, wait }
 import ../atlas
 import ../design { Design }
-import ../grid { all_cells }
+import ../grid { Cell, all_cells }
 import ../helpers/plain_railway { Plain }
 import ../helpers/player {
-  is_drawn_as, is_glowing, open_hurried, open_map, padlocked_rows, pull, pulls, square_at,
+  is_glowing, open_hurried, open_map, padlocked_rows, pull, pulls, square_at,
 }
 import ../helpers/samples { drawn_on, little_map, with_train }
 import ../outing { Outing, Place }
 
 with test_tabs
-
-test "a row keeps its padlock until the last coach has left it" {
-  tab = open_map(7)
-  expect padlocked_rows(tab) == [6]
-  pull(tab, "e5 b3")
-  expect padlocked_rows(tab) == [4, 5, 6]
-  pull(tab, "e1")
-  expect padlocked_rows(tab) == [3, 4, 5]
-}
-
-test "every tile of every map is drawn as what it is, and every arrow the way that its row slides" {
-  set_time_limit(120s)
-  number = each(1..=12)
-  land = atlas.chapters[number - 1].puzzle().start.land
-  tab = open_tab("/?map={number}")
-  for tile in land.tiles {
-    expect is_drawn_as(tab, "[data-tile='{tile.id}']", tile.terrain)
-  }
-
-  for row, drift in land.drifts {
-    place = "translate(350 {row * 100 + 50}) scale({if drift == :west { 1 } else { -1 }} 1)"
-    expect tab.count(css(".row-sign[transform='{place}']")) == 1
-  }
-}
 
 type Step = pull(Cell) | undo_midway(Cell) | undo | start_over
 

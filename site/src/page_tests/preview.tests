@@ -1,8 +1,24 @@
+// What pointing at a tile shows.
 import test_tabs { css, open_tab }
-import ../helpers/player { is_drawn_as, is_glowing, open_map, pull, square }
+import ../helpers/player { is_drawn_as, is_glowing, open_map, pull, pulls, square }
 import ../helpers/samples { cell }
 
 with test_tabs
+
+test "pointing at a tile shows where it would go, and what would slide" {
+  tab = open_tab("/?map=6")
+  tab.hover(square("b4"))
+  expect tab.attribute(css(".ghost-track"), "transform") == "translate(250 450)"
+  expect tab.attribute(css(".shove"), "transform") == "translate(100 384) scale(1 1)"
+  expect tab.attribute(css(".filler"), "transform") == "translate(-29 350) scale(0.44)"
+  tab.hover(square("f3"))
+  expect tab.count(css(".shove")) == 1 and tab.count(css(".filler .tuft")) > 0
+  expect tab.attribute(css(".shove"), "transform") == "translate(600 284) scale(-1 1)"
+  tab.hover(square("e4"))
+  expect tab.count(css(".shove")) == 4
+  tab.hover(square("b1"))
+  expect tab.count(css(".preview")) == 0 and pulls(tab) == "0"
+}
 
 test "the preview shows the pulled rails before the engine, and the ground there at the far end" {
   tab = open_tab("/?map=6")

@@ -1,11 +1,11 @@
 // A plain version of the rules for help and scores, which the page is played beside.
 import random { Rng }
 import test_tabs { BrowserTab, css, wait }
-import ./atlas
-import ./grid { Cell, all_cells }
-import ./helpers/plain_railway { Plain }
-import ./helpers/player { best, is_helped_win, open_map, pulls, says_helped, square_at }
-import ./puzzle { Puzzle }
+import ../atlas
+import ../grid { Cell, all_cells }
+import ../helpers/plain_railway { Plain }
+import ../helpers/player { best, is_helped_win, open_map, pulls, says_helped, square_at }
+import ../puzzle { Puzzle }
 
 with test_tabs
 
