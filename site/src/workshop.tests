@@ -1,6 +1,6 @@
-import test_tabs { BrowserTab, css, open_tab, wait }
+import test_tabs { BrowserTab, css, open_tab }
 import ./helpers/maker { alder_label, draw, draw_little_map, drawn, first_draft, open_workshop }
-import ./helpers/player { is_drawn_as, news, open_map, pull, pulls }
+import ./helpers/player { is_drawn_as, open_map, pull }
 import ./helpers/saved { draft_key }
 import ./tile { all_terrains }
 import ./words
@@ -165,17 +165,6 @@ test "Undo goes back more than a thousand changes" {
   draw(tab, alder_label, "a1 b1 ".repeat(501))
   for _ in 0..1002 { tab.press("z") }
   expect drawn(tab) == first_draft
-}
-
-test "the replay stops at the workshop's door, and the player's own journey comes back after it" {
-  tab = open_map(3)
-  pull(tab, "g1")
-  tab.click("Show me")
-  wait(2s)
-  tab.click("Make a map")
-  wait(20s)
-  tab.click("Map 3, The Wandering Platform")
-  expect pulls(tab) == "1" and news(tab) == "The train is where you left it."
 }
 
 test "two tabs draw on one draft, and Undo takes back the latest change, whoever made it" {

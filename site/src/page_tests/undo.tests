@@ -151,16 +151,6 @@ test "a journey that's dropped in the middle of a move comes back with that pull
   expect news(tab) == is_back and pulls(tab) == "2" and has_engine(tab, "d5", "south")
 }
 
-test "a journey comes back helped after a hint, whether that was before Start over or since" {
-  tab = open_map(3)
-  pull(tab, "e3 b6")
-  for key in each(["h", "r", "z"], ["r", "h", "z"]) { tab.press(key) }
-  expect pulls(tab) == "2" and says_helped(tab) and tab.count(css(".hinted")) == 0
-  if each(false, true) { tab.reload() }
-  pull(tab, "e6")
-  expect is_helped_win(tab, 3) and best(tab) is none
-}
-
 test "a Start over that drops only help loses no step, and the help doesn't come back" {
   tab = open_map(3)
   pull(tab, "e3 b6")

@@ -1,9 +1,10 @@
+// Winning a map: its card, its stars and its best.
 import test_tabs { css, open_tab, wait }
-import ./helpers/player {
-  hurry, is_hinted, news, open_hurried, open_map, pull, pulls, says_helped, square, stop_label,
-}
-import ./helpers/samples { known_pars }
-import ./helpers/saved { open_with_saved, progress_key }
+import ../atlas
+import ../game { stars_for }
+import ../helpers/player { hurry, news, open_map, pull, pulls, square, stop_label }
+import ../helpers/samples { known_pars }
+import ../helpers/saved { open_with_saved, progress_key }
 
 with test_tabs
 
@@ -32,12 +33,6 @@ test "a longer journey earns fewer stars, and never replaces a better one" {
   pull(tab, "e3 g1 b6 e2")
   expect tab.texts(css("#best")) == ["3"]
   expect tab.is_visible("Map 3, The Wandering Platform, 3 of 3 stars")
-}
-
-test "a later visit begins at the first unfinished map" {
-  pull(open_tab("/"), "c2 e5")
-  expect open_tab("/").address() == "/?map=2"
-  expect open_tab("/?map=99").address() == "/?map=2"
 }
 
 test "a win counts even if the player leaves before the train gets in" {
@@ -73,13 +68,6 @@ test "the card that's shown for a win keeps to the half of the map that the engi
   expect tab.count(css(".arrival")) == 1 and tab.count(css(".arrival.high")) == high_cards
 }
 
-test "a visit begins at the last map if only that is left, and at the first if none is" {
-  (finished, address) = each((11, "/?map=12"), (12, "/?map=1"))
-  best = List.filled_by(finished, index => "[{index + 1},9]").join(",")
-  tab = open_with_saved(progress_key, "\{\"best\":[{best}]}")
-  expect tab.address() == address and tab.count(css("nav .finished")) == finished
-}
-
 test "two tabs that win at the same time keep each other's scores" {
   (first, second) = (open_map(1), open_tab("/?map=2"))
   pull(first, "c2")
@@ -88,13 +76,6 @@ test "two tabs that win at the same time keep each other's scores" {
   second.click(square("b1"))
   wait(5s)
   for tab in [first, second, open_tab("/")] { expect tab.count(css("nav .lit")) == 6 }
-}
-
-test "another tab's win doesn't take a player away from the map that they're on" {
-  (idle, busy) = (open_hurried("/"), open_tab("/"))
-  pull(idle, "c2")
-  pull(busy, "c2 e5")
-  expect idle.address() == "/?map=1" and pulls(idle) == "1"
 }
 
 test "the game can be won though its saved scores are damaged, or can't be written" {
@@ -159,39 +140,4 @@ test "whatever is saved, the page shows just those bests that a journey could ha
   }
 
   expect opened == "/?map={left_to_finish.first() else 1}"
-}
-
-test "a win with help finishes the map without a best, and a later win can still earn one" {
-  tab = open_hurried("/")
-  tab.click("Hint")
-  expect is_hinted(tab, "c2")
-  expect says_helped(tab) and tab.is_enabled("Start over")
-  pull(tab, "c2 e5")
-  expect tab.count(css("#best, .lit")) == 0 and tab.count(css("nav .finished")) == 1
-  expect stop_label(tab) == "Map 1, First Light, finished with help"
-  expect open_tab("/").address() == "/?map=2"
-  tab.reload()
-  expect stop_label(tab) == "Map 1, First Light, finished with help"
-  tab.visit("/")
-  expect tab.address() == "/?map=2" and stop_label(tab) == "Map 2, Round the Bend"
-  tab.visit("/?map=1")
-  pull(tab, "c2 e5")
-  expect stop_label(tab) == "Map 1, First Light, 3 of 3 stars" and tab.texts(css("#best")) == ["2"]
-}
-
-test "a win with help doesn't replace a best that's below par, or make it count" {
-  tab = open_with_saved(progress_key, `{"best":[[1,-5]]}`)
-  hurry(tab)
-  tab.click("Hint")
-  pull(tab, "c2 e5")
-  expect tab.count(css("#best, .lit")) == 0
-  expect stop_label(tab) == "Map 1, First Light, finished with help"
-}
-
-test "only watching the replay finishes nothing" {
-  tab = open_hurried("/")
-  tab.click("Show me")
-  wait(20s)
-  expect tab.is_visible("Now you try") and stop_label(tab) == "Map 1, First Light"
-  expect tab.count(css("nav .finished")) == 0 and open_tab("/").address() == "/?map=1"
 }

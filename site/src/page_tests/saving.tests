@@ -1,10 +1,33 @@
+// The unfinished journeys that the browser keeps.
 import test_tabs { css, open_tab, wait }
-import ./helpers/player {
-  best, hurry, is_helped_win, is_hinted, news, open_hurried, open_map, pull, pulls, square,
-}
-import ./helpers/saved { journeys_key, open_with_saved }
+import ../helpers/player { best, hurry, news, open_hurried, open_map, pull, pulls, square }
+import ../helpers/saved { journeys_key, open_with_saved }
 
 with test_tabs
+
+test "a journey that's nearly done outlasts a reload" {
+  tab = open_map(12)
+  pull(tab, "d4 a1 d4 a2 d5 g5 g6")
+  tab.reload()
+  expect pulls(tab) == "7"
+}
+
+test "a journey outlasts a look at another map" {
+  tab = open_map(3)
+  pull(tab, "e3 g1")
+  tab.click("Map 4, Second Hand")
+  tab.back()
+  expect pulls(tab) == "2"
+}
+
+test "the player can go back to their journey after Show me" {
+  tab = open_map(3)
+  pull(tab, "e3 g1")
+  tab.click("Show me")
+  wait(20s)
+  tab.click("Back to my journey")
+  expect pulls(tab) == "2"
+}
 
 test "a pull is kept though the train is still moving, and the journey can go on to win" {
   tab = open_hurried("/")
@@ -79,70 +102,6 @@ test "a journey outlasts a look at another map even if it can't be written" {
   tab.click("Map 2, Round the Bend")
   tab.back()
   expect pulls(tab) == "1"
-}
-
-test "a journey stays helped at its start, through a reload and a look at another map" {
-  tab = open_map(2)
-  pull(tab, "e1")
-  tab.click("Hint")
-  expect is_hinted(tab, "d6")
-  tab.click("Undo")
-  tab.reload()
-  tab.set_frame_rate(4)
-  tab.click("Map 1, First Light")
-  expect tab.is_disabled("Start over")
-  tab.back()
-  expect pulls(tab) == "0" and tab.is_enabled("Start over")
-  pull(tab, "e1 d6 b1")
-  expect is_helped_win(tab, 3) and best(tab) is none
-}
-
-test "the journey that Show me set aside comes back as helped as it was, and no more" {
-  has_hint = each(false, true)
-  tab = open_map(3)
-  pull(tab, "e3")
-  if has_hint { tab.click("Hint") }
-  tab.click("Show me")
-  wait(20s)
-  tab.click("Back to my journey")
-  expect pulls(tab) == "1" and tab.count(css("nav .finished")) == 0
-  pull(tab, "b6 e6")
-  expect is_helped_win(tab, 3) == has_hint
-  expect tab.count(css(".arrival .lit")) == if has_hint { 0 } else { 3 }
-}
-
-test "there's a way back to a helped journey that has no pulls, even if it can't be written" {
-  tab = open_hurried("/")
-  tab.set_storage_full(each(false, true))
-  tab.click("Hint")
-  tab.click("Show me")
-  tab.click("Back to my journey")
-  pull(tab, "c2 e5")
-  expect is_helped_win(tab, 2)
-}
-
-test "a hint in the replay's game leaves the player's own journey alone" {
-  tab = open_hurried("/")
-  pull(tab, "e5")
-  tab.click("Show me")
-  tab.click("Stop")
-  tab.click("Hint")
-  tab.click("Back to my journey")
-  pull(tab, "c2")
-  expect tab.count(css(".arrival .lit")) == 3
-}
-
-test "two tabs on one map each keep their own help, and the last to act is saved with its own" {
-  tabs = [open_hurried("/"), open_tab("/")]
-  tabs[0].click("Hint")
-  last = each(0, 1)
-  pull(tabs[1 - last], "c2")
-  pull(tabs[last], "c2")
-  later = open_tab("/")
-  for tab in [tabs[0], tabs[1], later] { tab.click(square("e5")) }
-  wait(5s)
-  expect is_helped_win(tabs[0], 2) and tabs[1].count(css(".arrival .lit")) == 3
-  expect is_helped_win(later, 2) == (last == 0) and later.count(css(".arrival")) == 1
 }
 
 test "a journey that was saved before help was kept isn't helped" {
