@@ -111,3 +111,12 @@ fn track(degrees: Int, bed: Str) -> Text {
 
 // The ticket's label, its title and its par.
 pub fn heading(tab: BrowserTab) -> List<Text> { tab.texts(css(".ticket .label, .ticket h2, #par")) }
+
+// Each square's label, and then for each row "1" if its arrow points west, or else "0".
+pub fn labels_and_arrows(tab: BrowserTab) -> List<Text> {
+  arrows = List.filled_by(6, row => {
+    "{tab.count(css(".row-sign[transform='translate(350 {row * 100 + 50}) scale(1 1)']"))}"
+  })
+
+  square_labels(tab) + arrows
+}

@@ -4,7 +4,8 @@ import ../atlas
 import ../design { Coaches, Design, Stand }
 import ../grid { Cell, Side, all_cells }
 import ../link
-import ../sketch
+import ../railway { Railway }
+import ../sketch { Siding }
 import ../tile { Terrain }
 
 // A separate program found these when the twelve maps were designed.
@@ -54,3 +55,16 @@ pub fn crowded_map(station: Str) -> Design {
 }
 
 pub fn address_of(design: Design) -> Text { "/?homemade={link.write(design)}" }
+
+// Alder is three straights away.
+pub fn halt() -> Railway {
+  text = """
+    < . ─ . ┐ . . .
+    > . ─ . ─ . . .
+    < ─ ─ . . . A .
+    > . . . . . . .
+    < ─ . . . . . .
+    > . . . . . . .
+    """
+  sketch.read(text, Siding { tail: Cell(2, 0), entry: :west }) else panic("a bad sketch")
+}

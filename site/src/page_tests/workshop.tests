@@ -1,9 +1,10 @@
+// Drawing and naming the draft, its Undo, and how the browser keeps it.
 import test_tabs { BrowserTab, css, open_tab }
-import ./helpers/maker { alder_label, draw, draw_little_map, drawn, first_draft, open_workshop }
-import ./helpers/player { is_drawn_as, open_map, pull }
-import ./helpers/saved { draft_key }
-import ./tile { all_terrains }
-import ./words
+import ../helpers/maker { alder_label, draw, draw_little_map, drawn, first_draft, open_workshop }
+import ../helpers/player { is_drawn_as, open_map, pull }
+import ../helpers/saved { draft_key }
+import ../tile { all_terrains }
+import ../words
 
 with test_tabs
 

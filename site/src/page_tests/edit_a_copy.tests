@@ -1,14 +1,72 @@
-// The question that Edit a copy asks before it replaces a draft.
+// Edit a copy, and the question that it asks before it replaces a draft.
 import json
 import test_tabs { BrowserTab, css, open_tab }
-import ./design { Design }
-import ./grid { Cell }
-import ./helpers/maker { draw, draw_little_map, drawn, open_workshop }
-import ./helpers/player { pull, pulls, says_helped }
-import ./helpers/samples { copy_of_map, drawn_on, little_link, little_map }
-import ./helpers/saved { draft_key, saved_draft }
+import ../design { Design }
+import ../grid { Cell }
+import ../helpers/maker { draw, draw_little_map, drawn, open_workshop }
+import ../helpers/player {
+  heading, is_helped_win, labels_and_arrows, open_hurried, pull, pulls, says_helped,
+}
+import ../helpers/samples { copy_of_map, drawn_on, little_link, little_map }
+import ../helpers/saved { draft_key, saved_draft }
 
 with test_tabs
+
+test "a copy is of the map's start, can be undone, and leaves the map's own journey alone" {
+  tab = open_workshop()
+  draw_little_map(tab)
+  little = drawn(tab)
+  tab.click("Map 3, The Wandering Platform")
+  start = labels_and_arrows(tab)
+  pull(tab, "e3")
+  tab.click("Edit a copy")
+  tab.click("Replace it")
+  expect tab.value("Name") == "The Wandering Platform" and drawn(tab) != little
+  tab.click("Undo")
+  expect tab.value("Name") == "" and drawn(tab) == little
+
+  tab.back()
+  tab.click("Edit a copy")
+  tab.click("Replace it")
+  tab.click("Play it")
+  expect heading(tab) == ["Homemade", "The Wandering Platform", "3"]
+    and labels_and_arrows(tab) == start
+  pull(tab, "e3 b6 e6")
+  expect tab.count(css(".arrival .lit")) == 3
+  tab.click("Map 3, The Wandering Platform")
+  expect pulls(tab) == "1" and tab.count(css("nav .finished")) == 0
+
+  tab.click("Make a map")
+  tab.click("Turn row 6, which slides west")
+  tab.click("Play it")
+  pull(tab, "e3 g1 e2 c4 a4")
+  expect heading(tab)[2] == "5" and tab.count(css(".arrival .lit")) == 3
+}
+
+test "an unchanged copy of any map has the same start, name and par" {
+  set_time_limit(120s)
+  number = each(0..=12)
+  tab = open_tab(if number == 0 { "/?uncharted=1" } else { "/?map={number}" })
+  (start, before) = (labels_and_arrows(tab), heading(tab))
+  tab.click("Edit a copy")
+  tab.click("Play it")
+  expect labels_and_arrows(tab) == start and heading(tab) == ["Homemade", before[1], before[2]]
+}
+
+test "a copy of a homemade map that's changed is another map, with no pulls and no help" {
+  tab = open_hurried("/?homemade={little_link}")
+  pull(tab, "c1")
+  tab.click("Hint")
+  tab.click("Edit a copy")
+  draw(tab, "wood", "g6")
+  tab.click("Play it")
+  expect pulls(tab) == "0" and not says_helped(tab)
+  tab.back()
+  tab.back()
+  expect pulls(tab) == "1" and says_helped(tab)
+  pull(tab, "e5")
+  expect is_helped_win(tab, 2)
+}
 
 fn is_asking(tab: BrowserTab) -> Bool { tab.count(css("dialog")) > 0 }
 

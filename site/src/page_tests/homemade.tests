@@ -1,13 +1,15 @@
-// Homemade maps, as they're opened by their addresses and played.
+// Homemade maps, as they're opened by their addresses, played and sent on.
 import test_tabs { css, open_tab, wait }
-import ./design { Design }
-import ./helpers/player {
-  best, heading, is_helped_win, is_hinted, news, open_hurried, pull, pulls, says_helped,
+import ../design { Design }
+import ../helpers/maker { draw_little_map, drawn, first_draft, open_workshop }
+import ../helpers/player {
+  best, heading, is_helped_win, is_hinted, labels_and_arrows, news, open_hurried, pull, pulls,
+  says_helped,
 }
-import ./helpers/samples {
+import ../helpers/samples {
   address_of, alder, copy_of_map, crowded_map, drawn_on, little_link, little_map, straight,
 }
-import ./helpers/saved { journeys_key, progress_key }
+import ../helpers/saved { journeys_key, progress_key }
 
 with test_tabs
 
@@ -109,4 +111,23 @@ test "a hint that gives up costs nothing" {
   expect news(tab) == "There are too many ways to try." and tab.count(css(".hinted")) == 0
   tab.reload()
   expect pulls(tab) == "1" and not says_helped(tab)
+}
+
+test "a link gives a friend the same map and name, and leaves their draft alone" {
+  name = `<b>Tom & Zoë</b> #1? 50%`
+  tab = open_workshop()
+  draw_little_map(tab)
+  tab.click("Turn row 2, which slides west")
+  tab.type("Name", name)
+  tab.click("Play it")
+  tab.click("Copy link")
+  expect tab.is_visible("The link is copied.")
+  copied = tab.copied() else panic("it's copied")
+  expect copied.starts_with("http") and copied.ends_with(tab.address())
+
+  friend = open_tab(tab.address(), browser: "friend")
+  expect labels_and_arrows(friend) == labels_and_arrows(tab)
+    and heading(friend) == ["Homemade", name, "2"]
+  friend.click("Make a map")
+  expect drawn(friend) == first_draft and friend.value("Name") == ""
 }
