@@ -1,6 +1,6 @@
-// Clicks and keys at random, which mustn't break the page.
+// The whole page, under clicks and keys at random. Each of its subjects has a file in page_tests/.
 import test_tabs { css, open_tab }
-import ../helpers/samples { little_link }
+import ./helpers/samples { little_link }
 
 with test_tabs
 
