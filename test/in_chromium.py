@@ -328,6 +328,23 @@ class BackAndForward(unittest.TestCase):
         self.assertEqual(self.tab.run("localStorage.getItem('borrowed-track.unfinished')"), None)
         self.assertEqual(self.tab.text("#pulls"), "1")
 
+    def test_back_shows_what_was_drawn_later_and_drawing_goes_on(self):
+        def straights_in_the_first_row():
+            labels = self.tab.read_each(".square", "ariaLabel")
+            return sum("straight" in label for label in labels[:7])
+
+        self.tab.visit("/?workshop")
+        self.tab.choose(square("a1"))
+        self.tab.run("var isFirstPage = true")
+        self.tab.visit("/?map=2")
+        self.tab.choose(".make")
+        self.tab.choose(square("b1"))
+        self.back_to_the_first_page()
+        self.assertEqual(straights_in_the_first_row(), 2)
+        self.tab.choose(square("c1"))
+        self.tab.reload()
+        self.assertEqual(straights_in_the_first_row(), 3)
+
     def test_leaving_the_page_ends_a_visit_to_the_name(self):
         self.tab.visit("/?map=3")
         self.tab.visit("/?workshop")

@@ -1,6 +1,7 @@
 // Which map an address opens. A homemade map's address is in homemade.tests.
 import test_tabs { css, open_tab, wait }
-import ../helpers/player { hurry, is_helped_win, open_hurried, pull, pulls, square }
+import ../helpers/maker { drawn, first_draft }
+import ../helpers/player { hurry, is_helped_win, news, open_hurried, pull, pulls, square }
 import ../helpers/saved { open_with_saved, progress_key }
 
 with test_tabs
@@ -56,4 +57,14 @@ test "an uncharted address opens the map that it always has" {
   pull(tab, "a2 g1 b2 e3 g3 b4")
   expect tab.count(css(".arrival .lit")) == 3 and tab.is_visible("A new map")
   expect tab.count(css("nav .lit")) == 0
+}
+
+test "the workshop's address comes before an uncharted one, and that before a map's number" {
+  tab = open_tab("/?map=3&uncharted=1")
+  expect tab.address() == "/?uncharted=1" and tab.title() == "Otterford Downs · Borrowed Track"
+  tab.visit("/?map=3&uncharted=x")
+  expect tab.address() == "/?map=1"
+  expect news(tab) == "Choose a glowing tile to lay it before the engine."
+  tab.visit("/?map=3&workshop")
+  expect tab.title() == "Workshop · Borrowed Track" and drawn(tab) == first_draft
 }

@@ -1,11 +1,12 @@
 // Edit a copy, and the question that it asks before it replaces a draft.
 import json
-import test_tabs { BrowserTab, css, open_tab }
+import test_tabs { BrowserTab, css, open_tab, wait }
 import ../design { Design }
 import ../grid { Cell }
 import ../helpers/maker { draw, draw_little_map, drawn, open_workshop }
 import ../helpers/player {
-  heading, is_helped_win, labels_and_arrows, open_hurried, pull, pulls, says_helped,
+  heading, is_helped_win, labels_and_arrows, news, open_hurried, open_map, pull, pulls, says_helped,
+  square,
 }
 import ../helpers/samples { copy_of_map, drawn_on, little_link, little_map }
 import ../helpers/saved { draft_key, saved_draft }
@@ -41,6 +42,20 @@ test "a copy is of the map's start, can be undone, and leaves the map's own jour
   tab.click("Play it")
   pull(tab, "e3 g1 e2 c4 a4")
   expect heading(tab)[2] == "5" and tab.count(css(".arrival .lit")) == 3
+}
+
+test "a copy after Show me is of the map's start, and Back returns to the player's own journey" {
+  tab = open_map(3)
+  pull(tab, "e3")
+  tab.click("Show me")
+  wait(20s)
+  expect tab.is_visible("Now you try")
+  tab.click("Edit a copy")
+  expect saved_draft(tab) == copy_of_map(3)
+  expect tab.name_of(square("b4")).ends_with("engine facing east")
+  tab.back()
+  expect pulls(tab) == "1" and news(tab) == "The train is where you left it."
+  expect not says_helped(tab) and not tab.is_visible("Back to my journey")
 }
 
 test "an unchanged copy of any map has the same start, name and par" {

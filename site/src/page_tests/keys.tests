@@ -8,6 +8,10 @@ import ../helpers/samples { cell, little_link }
 
 with test_tabs
 
+fn press(tab: BrowserTab, keys: Str) {
+  for key in keys.words() { tab.press(key) }
+}
+
 test "the arrow keys go around the map and stop at its edge, and Enter pulls" {
   tab = open_tab("/")
   tab.focus(square("d3"))
@@ -26,6 +30,18 @@ test "the right arrow goes right, but with Alt an arrow is left to the browser" 
   tab.press("right")
   tab.press("alt+up")
   expect tab.is_focused(square("g3"))
+}
+
+test "the cursor stays on its square from a game to the workshop" {
+  tab = open_map(3)
+  tab.press("m")
+  expect tab.is_focused(square("d3"))
+  press(tab, "up left")
+  tab.click("Make a map")
+  tab.press("m")
+  expect tab.is_focused(square("c2"))
+  tab.press("enter")
+  expect tab.name_of(square("c2")) == "row 2, column 3: straight from west to east"
 }
 
 test "the shortcuts do what the help says" {
@@ -56,10 +72,6 @@ test "the game hears no keys while the help is open" {
   tab.press("z")
   tab.click("Back to the train")
   expect tab.count(css("dialog")) == 0 and pulls(tab) == "1"
-}
-
-fn press(tab: BrowserTab, keys: Str) {
-  for key in keys.words() { tab.press(key) }
 }
 
 test "the little map can be drawn and played with the keyboard alone" {

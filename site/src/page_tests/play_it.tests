@@ -2,7 +2,7 @@
 import test_tabs { BrowserTab, css }
 import ../grid { all_cells }
 import ../helpers/maker { alder_label, draw, draw_little_map, open_workshop, straight_label }
-import ../helpers/player { best, heading, news, pull, pulls }
+import ../helpers/player { best, heading, news, pull, pulls, says_helped }
 import ../helpers/samples { little_link }
 
 with test_tabs
@@ -74,4 +74,14 @@ test "a draft with too many ways to try says so, and can still be edited" {
   tab.click("Play it")
   tab.click("Hint")
   expect heading(tab)[2] == "4" and tab.count(css(".hinted")) == 1
+}
+
+test "playing an unchanged draft again brings back its journey and its help, but not the hint" {
+  tab = open_workshop()
+  draw_little_map(tab)
+  tab.click("Play it")
+  pull(tab, "c1")
+  for button in ["Hint", "Make a map", "Play it"] { tab.click(button) }
+  expect pulls(tab) == "1" and news(tab) == "The train is where you left it."
+  expect says_helped(tab) and tab.count(css(".hinted")) == 0
 }

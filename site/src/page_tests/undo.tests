@@ -1,6 +1,7 @@
 // Undo and Start over, in a game.
 import test_tabs { BrowserTab, css, open_tab, wait }
 import ../atlas
+import ../helpers/maker { draw_little_map, open_workshop }
 import ../helpers/player {
   best, drawn_at, engine_at, is_helped_win, news, open_map, pull, pulls, says_helped, square,
   stop_label,
@@ -114,6 +115,22 @@ test "a dropped journey is forgotten in the workshop, whose Undo doesn't reach i
   tab.press("z")
   tab.back()
   expect has_nothing_to_undo(tab)
+}
+
+test "choosing the map's own stop isn't leaving it, so a dropped journey can still come back" {
+  tab = open_map(3)
+  pull(tab, "e3 b6")
+  for button in ["Start over", "Map 3, The Wandering Platform", "Undo"] { tab.click(button) }
+  expect pulls(tab) == "2" and news(tab) == is_back
+}
+
+test "a dropped journey can still come back after Edit a copy and Keep it" {
+  tab = open_workshop()
+  draw_little_map(tab)
+  tab.click("Map 3, The Wandering Platform")
+  pull(tab, "e3 b6")
+  for button in ["Start over", "Edit a copy", "Keep it", "Undo"] { tab.click(button) }
+  expect pulls(tab) == "2" and news(tab) == is_back
 }
 
 test "starting again after a win leaves nothing to undo" {

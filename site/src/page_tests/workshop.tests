@@ -1,8 +1,12 @@
 // Drawing and naming the draft, its Undo, and how the browser keeps it.
+import json
 import test_tabs { BrowserTab, css, open_tab }
-import ../helpers/maker { alder_label, draw, draw_little_map, drawn, first_draft, open_workshop }
-import ../helpers/player { is_drawn_as, open_map, pull }
-import ../helpers/saved { draft_key }
+import ../helpers/maker {
+  alder_label, draw, draw_little_map, drawn, first_draft, open_workshop, straight_label,
+}
+import ../helpers/player { is_drawn_as, news, open_map, pull, square }
+import ../helpers/samples { alder, cell, little_map }
+import ../helpers/saved { draft_key, saved_draft }
 import ../tile { all_terrains }
 import ../words
 
@@ -25,6 +29,15 @@ test "each of the game's tiles has its picture in the palette, and can be put on
     expect is_drawn_as(tab, "[name='tool']:checked + svg", terrain)
     expect is_drawn_as(tab, "[data-tile='12']", terrain)
   }
+}
+
+test "the chosen tile outlasts a look at a map, but not a reload" {
+  tab = open_workshop()
+  for button in ["lake", "Map 3, The Wandering Platform", "Make a map"] { tab.click(button) }
+  tab.click(square("a1"))
+  tab.reload()
+  tab.click(square("b1"))
+  expect drawn(tab) == ["row 1, column 1: lake", "row 1, column 2: {straight_label}"] + first_draft
 }
 
 test "each row's arrow can be turned, and turned back" {
@@ -69,6 +82,17 @@ test "a name has up to thirty characters, whatever their size" {
   expect tab.value("Name") == character.repeat(30)
   tab.reload()
   expect tab.value("Name") == character.repeat(30)
+}
+
+test "a letter that doesn't fit the name changes nothing, not even the news" {
+  tab = open_workshop()
+  tab.type("Name", "a".repeat(30))
+  tab.click("Play it")
+  tab.press_in("Name", "end")
+  tab.press("b")
+  expect tab.value("Name") == "a".repeat(30) and news(tab) == "Add a station."
+  tab.click("Undo")
+  expect tab.value("Name") == "" and news(tab) == "That change is taken back."
 }
 
 test "one visit to the name is one step for Undo, and its letters aren't shortcuts" {
@@ -176,6 +200,43 @@ test "two tabs draw on one draft, and Undo takes back the latest change, whoever
   for tab in tabs { expect drawn(tab) == both + first_draft }
   tabs[0].click("Undo")
   for tab in tabs { expect drawn(tab) == both[..1] + first_draft }
+}
+
+test "Back to an earlier page's workshop shows what was drawn since, and drawing goes on" {
+  straights = List.filled_by(3, column => "row 1, column {column + 1}: {straight_label}")
+  tab = open_tab("/?workshop")
+  tab.click(square("a1"))
+  tab.visit("/?map=2")
+  tab.click("Make a map")
+  tab.click(square("b1"))
+  tab.back()
+  tab.back()
+  expect drawn(tab) == straights[..2] + first_draft
+  tab.click(square("c1"))
+  tab.reload()
+  expect drawn(tab) == straights + first_draft
+}
+
+test "a change from another tab isn't lost, though this one hasn't heard of it yet" {
+  tab = open_workshop()
+  tab.type("Name", "Fen")
+  tab.store(:local, draft_key, json.encode(little_map()), is_heard: false)
+  if each(false, true) { tab.type("Name", "Fenland") } else { draw(tab, "lake", "a1") }
+  expect saved_draft(tab)?.at(cell("e3")) == alder
+  tab.click("Undo")
+  expect saved_draft(tab) == little_map()
+  tab.click("Undo")
+  expect drawn(tab) == first_draft and tab.value("Name") == "Fen"
+}
+
+test "a name that's typed in another tab is undone a letter at a time" {
+  tabs = [open_workshop(), open_tab("/?workshop")]
+  tabs[0].focus("Name")
+  for key in ["f", "e", "n"] { tabs[0].press(key) }
+  for name in ["fe", "f", ""] {
+    tabs[1].click("Undo")
+    expect tabs[1].value("Name") == name
+  }
 }
 
 test "a saved draft that's damaged gives way to the first" {
