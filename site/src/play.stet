@@ -12,8 +12,6 @@ import ./timeline { Timeline }
 import ./unfinished
 import ./words
 
-const opening_news = "Choose a glowing tile to lay it before the engine."
-
 // `follow_address` swaps this for the map that the address names, before anything is painted.
 pub var outing = usual_outing()
 var timeline = Timeline(@outing.puzzle)
@@ -23,7 +21,7 @@ pub live game = @timeline.game
 pub var is_put_away = router.query("workshop") is not none
 
 // The line under the map.
-pub var news: Text = opening_news
+pub var news: Text = words.game_opening
 
 // The tile that a hint, or the replay, is pointing out.
 pub var hint: Cell? = none
@@ -88,7 +86,7 @@ task follow_address {
     resume()
   }
 
-  if is_bad_link { @news = "That link doesn't hold a map that can be played." }
+  if is_bad_link { @news = words.bad_link }
 }
 
 // Brings back the player's unfinished journey on this map. If the map has changed since that was
@@ -130,7 +128,7 @@ pub action replay() {
   reset()
   @is_demonstration = true
   @timeline.accept_help()
-  @news = "This is the recorded journey."
+  @news = words.replay_begun
   for gap in copy @outing.puzzle.journey {
     await sleep(300ms)
     @hint = gap
@@ -167,7 +165,7 @@ pub fn ask_for_hint() {
   most_steps = if @outing.place is :homemade(_) { some(inspector.most_steps) } else { none }
   journey = solver.search(@game.railway, most_pulls, most_steps) catch _ {
     @hint = none
-    @news = "There are too many ways to try."
+    @news = words.too_many_ways
     return
   }
 
@@ -181,13 +179,13 @@ pub fn ask_for_hint() {
 
 pub fn stop_replay() {
   interrupt()
-  @news = if @has_arrived { "" } else { "The replay is stopped. You can take it from here." }
+  @news = if @has_arrived { "" } else { words.replay_stopped }
 }
 
 pub fn undo() {
   if not @can_undo { return }
   interrupt()
-  @news = if @game.pulls() == 0 { "Your journey is back." } else { "That pull is taken back." }
+  @news = if @game.pulls() == 0 { words.start_over_undone } else { words.pull_undone }
   @timeline.undo()
   save()
 }
@@ -197,7 +195,7 @@ pub fn start_over() {
   if not @can_start_over { return }
   if @is_demonstration { resume() } else { interrupt() }
   @timeline.start_over()
-  @news = opening_news
+  @news = words.game_opening
   save()
 }
 
@@ -206,7 +204,7 @@ fn reset() {
   @hint = none
   @timeline = Timeline(@outing.puzzle)
   @is_demonstration = false
-  @news = opening_news
+  @news = words.game_opening
 }
 
 fn interrupt() {

@@ -1,4 +1,5 @@
-// What the page says about tiles and moves.
+// What the page says: the news, the verdicts, and the names of tiles and squares. A view keeps only
+// its own labels and headings, and a map its own title and advice.
 import ./design { Design }
 import ./game { Game }
 import ./grid { Cell }
@@ -6,6 +7,24 @@ import ./inspector { Flaw }
 import ./railway { Move, Railway, Refusal, calls_at }
 import ./tile { Terrain }
 import ./train { Car }
+
+// In a game.
+pub const game_opening = "Choose a glowing tile to lay it before the engine."
+pub const pull_undone = "That pull is taken back."
+pub const start_over_undone = "Your journey is back."
+pub const replay_begun = "This is the recorded journey."
+pub const replay_stopped = "The replay is stopped. You can take it from here."
+pub const too_many_ways = "There are too many ways to try."
+
+// In the workshop, or on the way to it.
+pub const workshop_opening = "Choose a tile, and then the squares to put it on."
+pub const change_undone = "That change is taken back."
+pub const replace_question = "Replace your draft?"
+
+// About a homemade map's link.
+pub const bad_link = "That link doesn't hold a map that can be played."
+pub const link_copied = "The link is copied."
+pub const link_not_copied = "This browser wouldn't copy the link, so here it is."
 
 // Rows and columns are counted from 1, as a person would count them.
 pub fn place_of(cell: Cell) -> Text { "row {cell.row + 1}, column {cell.column + 1}" }
@@ -78,7 +97,7 @@ pub fn explain_flaw(flaw: Flaw) -> Text {
     :off_the_track => "The train must stand on loose track that joins."
     :rails_go_on => "The engine must start where its rails end."
     :no_way => "There's no way to win within {inspector.most_pulls} pulls."
-    :too_many_ways => "There are too many ways to try. Take away some track."
+    :too_many_ways => "{too_many_ways} Take away some track."
   }
 }
 
@@ -122,4 +141,20 @@ pub fn advise(journey: List<Cell>?, most_pulls: Int) -> Text {
     else return "There's no way to finish from here within {most_pulls} pulls. Undo one, and ask again."
 
   "Pull the marked tile, at {place_of(pulls[0])}. You can finish in {pulls.size.with_noun("pull", "pulls")}."
+}
+
+// What the card says of a win of the player's own.
+pub fn verdict(pulls: Int, par: Int, is_helped: Bool) -> Text {
+  count = pulls.with_noun("pull", "pulls")
+  if is_helped {
+    "{count}, with help. Play it again on your own for stars."
+  } else if pulls <= par {
+    "{count}, and it can't be done in fewer."
+  } else {
+    "{count}. It can be done in {par}."
+  }
+}
+
+pub fn replay_verdict(pulls: Int) -> Text {
+  "The recorded journey takes {pulls.with_noun("pull", "pulls")}."
 }

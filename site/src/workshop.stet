@@ -10,8 +10,6 @@ import ./play
 import ./tile { Terrain }
 import ./words
 
-const opening_news = "Choose a tile, and then the squares to put it on."
-
 live saved = storage.slot("borrowed-track.draft", Design.first(), on.outside_change: catch_up())
 
 pub var draft = @saved.value
@@ -28,7 +26,7 @@ pub type Tool = tile(Terrain) | engine(facing: Side)
 pub var tool = Tool.tile(:track(:across))
 
 // The line under the buttons, which a small phone may have below its edge.
-pub var news: Text = opening_news
+pub var news: Text = words.workshop_opening
 pub const news_id: HtmlName = "workshop-news"
 
 pub live can_undo = @history.can_undo()
@@ -43,7 +41,7 @@ pub action edit_a_copy() {
   catch_up()
   if @draft.is_lost_to(design) {
     is_agreed = await dialog.confirm(
-      "Replace your draft?",
+      words.replace_question,
       accept: "Replace it",
       decline: "Keep it",
       is_destructive: true,
@@ -62,7 +60,7 @@ pub fn play_it() {
     return
   }
 
-  @news = opening_news
+  @news = words.workshop_opening
   play.set_out(outing)
 }
 
@@ -86,7 +84,7 @@ pub fn rename(typed: Str) {
   if name == @draft.name { return }
   if not @is_typing { @history.record(@draft) }
   @draft.name = name
-  save(opening_news)
+  save(words.workshop_opening)
   @is_typing = true
 }
 
@@ -96,13 +94,13 @@ pub fn undo() {
   if not @can_undo { return }
   catch_up()
   @history.undo(edit @draft)
-  save("That change is taken back.")
+  save(words.change_undone)
 }
 
 fn change(make: pure fn(edit Design)) {
   catch_up()
   @history.change(edit @draft, make)
-  save(opening_news)
+  save(words.workshop_opening)
 }
 
 fn save(report: Str) {
@@ -118,6 +116,6 @@ fn catch_up() {
   latest = @saved.value
   if latest == @draft { return }
   @history.record(replace(edit @draft, latest))
-  @news = opening_news
+  @news = words.workshop_opening
   finish_typing()
 }

@@ -5,6 +5,7 @@ import ../game { stars_for }
 import ../grid { row_count }
 import ../outing { Place }
 import ../play
+import ../words
 import ./stars { Stars }
 
 // The card keeps to the half of the map that the engine isn't in.
@@ -21,9 +22,7 @@ pub view Arrival() {
 view Invitation() {
   <div class="words">
     <h2>"That's how it's done"</h2>
-    <p class="verdict">
-      "The recorded journey takes {play.game.pulls().with_noun("pull", "pulls")}."
-    </p>
+    <p class="verdict">{words.replay_verdict(play.game.pulls())}</p>
   </div>
   <div class="choices">
     <button class="primary" autofocus on.click={play.start_over()}>"Now you try"</button>
@@ -40,7 +39,7 @@ view Award() {
   </div>
   <div class="words">
     <h2>"All aboard!"</h2>
-    <p class="verdict">{verdict(pulls, par, is_helped)}</p>
+    <p class="verdict">{words.verdict(pulls, par, is_helped)}</p>
   </div>
   <div class="choices">
     if play.outing.place is :chapter(number) and number < atlas.chapters.size {
@@ -54,15 +53,4 @@ view Award() {
     }
     <button on.click={play.start_over()}>"Play it again"</button>
   </div>
-}
-
-fn verdict(pulls: Int, par: Int, is_helped: Bool) -> Text {
-  count = pulls.with_noun("pull", "pulls")
-  if is_helped {
-    "{count}, with help. Play it again on your own for stars."
-  } else if pulls <= par {
-    "{count}, and it can't be done in fewer."
-  } else {
-    "{count}. It can be done in {par}."
-  }
 }

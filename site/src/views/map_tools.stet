@@ -3,6 +3,7 @@ import browser
 import icons { Icon }
 import router
 import ../play
+import ../words
 import ../workshop
 
 pub view MapTools() {
@@ -28,11 +29,11 @@ view CopyLink() {
 
   <button on.click={copy_link()}><Icon name={icons.link}/>"Copy link"</button>
   <p id="link-news" role="status">
-    if @copying == :copied { "The link is copied." }
+    if @copying == :copied { {words.link_copied} }
   </p>
   if @copying is :refused(link) {
     <label>
-      "This browser wouldn't copy the link, so here it is."
+      {words.link_not_copied}
       <input readonly autofocus value={link} on.mount={element.select()}/>
     </label>
   }
