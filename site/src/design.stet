@@ -112,7 +112,7 @@ pub fn Design.is_lost_to(self, replacement: Design) -> Bool {
   @named() != Design.first().named() and @named() != replacement.named()
 }
 
-// Each tile's id is its place in reading order, as on every other map.
+// Each tile's id is its position in reading order, as on every other map.
 pub fn Design.land(self) -> Landscape {
   claim result.drifts == @drifts and every cell: Cell { result.at(cell).terrain == @at(cell) }
 

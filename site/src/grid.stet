@@ -27,7 +27,7 @@ pub fn Cell.new(row: Row, column: Column) -> Cell { Cell { row, column } }
 pub const all_cells: List<Cell> =
   List.filled_by(cell_count, index => Cell(index / column_count, index % column_count))
 
-// The cell's place in reading order.
+// The cell's position in reading order.
 pub fn Cell.index(self) -> Int { @row * column_count + @column }
 
 // Returns none at the edge of the map.
@@ -53,7 +53,7 @@ pub proof fn neighbors_touch(cell: Cell, side: Side) {
   }
 }
 
-// No two cells share a place in reading order, and `all_cells` leaves none out.
+// No two cells share a position in reading order, and `all_cells` leaves none out.
 pub proof fn each_cell_is_listed(cell: Cell) {
   claim all_cells.size == cell_count and all_cells[cell.index()] == cell
 

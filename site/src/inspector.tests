@@ -96,8 +96,8 @@ fn any_design(edit rng: Rng) -> Design {
     coaches: 1 + rng.below(2),
   }
 
-  for place in 0..=design.stand.coaches {
-    car = design.train().reversed().get(place) else break
+  for index in 0..=design.stand.coaches {
+    car = design.train().reversed().get(index) else break
     fitting = Rails.all.filter(rails => rails.sides.has(car.exit))
     design.put(car.cell, :track(fitting[rng.below(fitting.size)]))
   }

@@ -1,4 +1,4 @@
-// Each tile's id is the place that it starts in. Even rows drift west, and odd rows east.
+// Each tile's id is the position that it starts in. Even rows drift west, and odd rows east.
 fn numbered() -> Landscape {
   tiles = List.filled_by(cell_count, id => Tile { id, terrain: :ground(:meadow) })
   Landscape.of(tiles, [:west, :east, :west, :east, :west, :east]) else panic("it's the right size")

@@ -73,8 +73,8 @@ fn Motion.waiting(self, distance: F64) -> List<Station> {
 
 // Passengers get on as the engine draws level with the middle of their platform.
 fn Motion.has_reached(self, station: Station, distance: F64) -> Bool {
-  place = @move.route.find_where(car => calls_at([car], station, @after.land)) else return false
-  distance >= distance_to(@before.train + @move.route[..place + 1]) - 10.0
+  index = @move.route.find_where(car => calls_at([car], station, @after.land)) else return false
+  distance >= distance_to(@before.train + @move.route[..index + 1]) - 10.0
 }
 
 pub type Cue = lift | clack | thud | chuff | bell | whistle

@@ -13,7 +13,7 @@ pub type Refusal =
   | does_not_join
   | blocked(Terrain)
 
-// The route has each place that the engine went through, and begins on the tile that was laid.
+// The route has the engine as it was on each tile that it ran, and begins on the one that was laid.
 pub data Move { gap: Cell, site: Cell, route: List<Car> }
 
 // The train is listed from its last coach to its engine. With three cars at most, it's too short to
@@ -233,7 +233,7 @@ const ways_in = 4 * cell_count
 
 spec fn way_in(car: Car) -> Int { 4 * car.cell.index() + Int(car.entry) }
 
-// Rails never merge, so the first place that a route could repeat is the one where it began.
+// Rails never merge, so the first step that a route could repeat is the one that it began with.
 proof fn comes_back_only_to_its_start(route: [Car], next: Car, land: Landscape) {
   require is_unbroken(route, land) and route.all_distinct(way_in)
   require next.is_on_rails(land) and route.first() != next

@@ -79,7 +79,7 @@ pub fn distance_to(line: [Car]) -> F64 {
 
 // The cars of a train whose engine is `distance` along the line.
 pub fn poses(line: [Car], distance: F64, cars: Size) -> List<Pose> {
-  List.filled_by(cars, place => pose_at(line, distance - F64(place) * car_spacing))
+  List.filled_by(cars, index => pose_at(line, distance - F64(index) * car_spacing))
 }
 
 fn pose_at(line: [Car], distance: F64) -> Pose {
@@ -90,13 +90,13 @@ fn pose_at(line: [Car], distance: F64) -> Pose {
 }
 
 fn point_at(line: [Car], distance: F64) -> Point {
-  var left = distance, place = 0
-  while place < line.size - 1 and left > length_of(line[place]) {
-    left -= length_of(line[place])
-    place += 1
+  var left = distance, index = 0
+  while index < line.size - 1 and left > length_of(line[index]) {
+    left -= length_of(line[index])
+    index += 1
   }
 
-  point_on(line[place], left / length_of(line[place]))
+  point_on(line[index], left / length_of(line[index]))
 }
 
 fn is_straight(car: Car) -> Bool { car.exit == car.entry.opposite() }

@@ -22,10 +22,10 @@ pub fn read(sketch: Str, siding: Siding) -> Railway? {
     }
   }
 
-  place_train(try Landscape.of(tiles, drifts), siding)
+  add_train(try Landscape.of(tiles, drifts), siding)
 }
 
-pub fn place_train(take land: Landscape, siding: Siding) -> Railway? {
+pub fn add_train(take land: Landscape, siding: Siding) -> Railway? {
   exit = try land.at(siding.tail).terrain.exit(siding.entry)
   var train: List<Car> = [Car { cell: siding.tail, entry: siding.entry, exit }]
   while train.size < siding.cars { train.push(try train[train.size - 1].next(land)) }

@@ -30,12 +30,12 @@ const every_mark = """
 
 const siding = Siding { tail: Cell(1, 0), entry: :west }
 
-test "each mark stands for a terrain of its own, and each tile is numbered by its place" {
+test "each mark stands for a terrain of its own, and each tile is numbered in reading order" {
   upright = every_mark.replace("A . B . . C\n> D", "a . b . . c\n> d")
   text = each(every_mark, upright)
   railway = read(text, siding) else panic("a bad sketch")
   expect draw(railway.land) == text
-  expect railway.land.tiles.map(tile => tile.id) == List.filled_by(42, place => place)
+  expect railway.land.tiles.map(tile => tile.id) == List.filled_by(42, index => index)
 }
 
 test "a sketch is refused if a line has no drift" {

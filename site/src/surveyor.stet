@@ -5,7 +5,7 @@ import ./grid { Cell, Side, all_cells, cell_count, column_count, row_count }
 import ./landscape { Drift, Landscape }
 import ./puzzle { Puzzle }
 import ./railway { Railway }
-import ./sketch { Siding, place_train }
+import ./sketch { Siding, add_train }
 import ./solver
 import ./tile { Ground, Rails, Station, Terrain, Tile }
 
@@ -55,7 +55,7 @@ fn scatter(edit rng: Rng) -> Railway? {
   for _ in 0..loose_rails { plan.put_on_ground(:track(any_rails(edit rng)), edit rng) }
   tiles = List.filled_by(cell_count, id => Tile { id, terrain: plan.terrain[id] })
   drifts = List.filled_by(row_count, _ => Drift.all[rng.below(2)])
-  place_train(try Landscape.of(tiles, drifts), siding)
+  add_train(try Landscape.of(tiles, drifts), siding)
 }
 
 table ground_for(roll: Int) -> Ground {

@@ -27,7 +27,7 @@ pub const link_copied = "The link is copied."
 pub const link_not_copied = "This browser wouldn't copy the link, so here it is."
 
 // Rows and columns are counted from 1, as a person would count them.
-pub fn place_of(cell: Cell) -> Text { "row {cell.row + 1}, column {cell.column + 1}" }
+pub fn row_and_column(cell: Cell) -> Text { "row {cell.row + 1}, column {cell.column + 1}" }
 
 pub fn name_of(terrain: Terrain) -> Text {
   match terrain {
@@ -61,11 +61,11 @@ pub fn describe(railway: Railway, cell: Cell) -> Text {
 
   if car_on(cell, railway.train) is some(car) { parts.push(car) }
   if railway.refusal(cell) is none { parts.push("can be pulled") }
-  "{place_of(cell)}: {parts.join(", ")}"
+  "{row_and_column(cell)}: {parts.join(", ")}"
 }
 
 pub fn describe_drawn(design: Design, cell: Cell) -> Text {
-  tile = "{place_of(cell)}: {full_name_of(design.at(cell))}"
+  tile = "{row_and_column(cell)}: {full_name_of(design.at(cell))}"
   if car_on(cell, design.train()) is some(car) { "{tile}, {car}" } else { tile }
 }
 
@@ -140,7 +140,7 @@ pub fn advise(journey: List<Cell>?, most_pulls: Int) -> Text {
   pulls = journey
     else return "There's no way to finish from here within {most_pulls} pulls. Undo one, and ask again."
 
-  "Pull the marked tile, at {place_of(pulls[0])}. You can finish in {pulls.size.with_noun("pull", "pulls")}."
+  "Pull the marked tile, at {row_and_column(pulls[0])}. You can finish in {pulls.size.with_noun("pull", "pulls")}."
 }
 
 // What the card says of a win of the player's own.

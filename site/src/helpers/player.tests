@@ -63,7 +63,7 @@ pub fn is_helped_win(tab: BrowserTab, count: Int) -> Bool {
     and tab.count(css(".arrival .lit")) == 0
 }
 
-// Where the tile that began at that place in reading order is drawn.
+// Where the tile that began at that position in reading order is drawn.
 pub fn drawn_at(tab: BrowserTab, id: Int) -> Text? {
   tab.attribute(css("[data-tile='{id}']"), "transform")
 }

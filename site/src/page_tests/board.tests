@@ -61,7 +61,7 @@ test "every tile of every map is drawn as what it is, and every arrow the way th
   }
 
   for row, drift in land.drifts {
-    place = "translate(350 {row * 100 + 50}) scale({if drift == :west { 1 } else { -1 }} 1)"
-    expect tab.count(css(".row-sign[transform='{place}']")) == 1
+    transform = "translate(350 {row * 100 + 50}) scale({if drift == :west { 1 } else { -1 }} 1)"
+    expect tab.count(css(".row-sign[transform='{transform}']")) == 1
   }
 }

@@ -117,9 +117,9 @@ test "the stamp for help keeps clear of the digits above it, and the label below
 test "the whole draft can be seen while any tile is chosen, with no scrolling from side to side" {
   set_time_limit(120s)
   sized = open_sized("/?workshop", each((390, 800), (800, 360), (667, 375), (568, 320), (360, 640)))
-  for place in 1..=26 {
-    sized.tab.click(css(".choice:nth-child({place}) [name='tool']"))
-    sized.expect_on_screen(".square, .choice:nth-child({place}) [name='tool']", 43)
+  for number in 1..=26 {
+    sized.tab.click(css(".choice:nth-child({number}) [name='tool']"))
+    sized.expect_on_screen(".square, .choice:nth-child({number}) [name='tool']", 43)
   }
 
   expect sized.tab.bounding_boxes(css(".square")).all(box => box.width >= 40.0)
@@ -210,8 +210,8 @@ test "the masthead's buttons stay on the title's line, and its stops don't run i
     title = tab.bounding_box(css("h1"))
     expect tab.bounding_box(css(".tools")).y < title.y + title.height
     dots = tab.bounding_boxes(css(".dot"))
-    for place in 1..dots.size {
-      expect dots[place].x - dots[place - 1].x >= dots[place].width - 0.1
+    for index in 1..dots.size {
+      expect dots[index].x - dots[index - 1].x >= dots[index].width - 0.1
     }
   }
 }

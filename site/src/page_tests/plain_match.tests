@@ -184,8 +184,8 @@ fn allowed(plain: Plain) -> List<Cell> {
 
 fn expect_shown(tab: BrowserTab, plain: Plain) {
   tiles = all_cells.map(cell => {
-    place = "translate({cell.column * 100 + 50}.0 {cell.row * 100 + 50}.0)"
-    ".tile[data-tile='{plain.rows[cell.row][cell.column].id}'][transform='{place}']"
+    transform = "translate({cell.column * 100 + 50}.0 {cell.row * 100 + 50}.0)"
+    ".tile[data-tile='{plain.rows[cell.row][cell.column].id}'][transform='{transform}']"
   })
 
   expect tab.count(css(tiles.join(", "))) == 42 and tab.count(css(".tile")) == 42
@@ -198,7 +198,7 @@ fn expect_shown(tab: BrowserTab, plain: Plain) {
   expect padlocked_rows(tab) == rows.filter(row => plain.cars.any(car => car.0 == row - 1))
 
   expect tab.count(css(".car")) == plain.cars.size
-  for place, car in plain.cars.reversed() { expect square_under(tab, place) == car }
+  for index, car in plain.cars.reversed() { expect square_under(tab, index) == car }
 
   expect tab.count(css(".stop:not(.served)")) == plain.waiting.size
   for station in plain.waiting { expect tab.count(css(".{station.name}.served")) == 0 }
@@ -211,9 +211,9 @@ fn expect_shown(tab: BrowserTab, plain: Plain) {
   expect tab.count(css(".urged")) == if open.is_empty() and plain.waiting.size > 0 { 1 } else { 0 }
 }
 
-// The row and the column that a car's middle is over. The engine's place is 0.
-fn square_under(tab: BrowserTab, place: Int) -> (Int, Int)? {
-  transform = try tab.attribute(css(".engine{" + .car".repeat(place)}"), "transform")
+// The row and the column that a car's middle is over. The engine's index is 0.
+fn square_under(tab: BrowserTab, index: Int) -> (Int, Int)? {
+  transform = try tab.attribute(css(".engine{" + .car".repeat(index)}"), "transform")
   [x, y, ..] = (try transform.strip_prefix("translate(")).words().list() else return none
   (try y.cut('.').0.to_int() / 100, try x.cut('.').0.to_int() / 100)
 }

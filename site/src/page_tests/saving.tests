@@ -78,7 +78,7 @@ test "the way back from the replay is offered only while there's a journey to go
 test "tabs that play at once keep their own games, and the last move on each map is saved" {
   tabs = [open_map(3), open_tab("/?map=3"), open_tab("/?map=2")]
   pull(tabs[0], "e3")
-  for place, name in ["g1", "g1", "e1"] { tabs[place].click(square(name)) }
+  for index, name in ["g1", "g1", "e1"] { tabs[index].click(square(name)) }
   wait(5s)
   expect tabs.map(tab => pulls(tab)) == ["2", "1", "1"]
   for tab in tabs { tab.reload() }

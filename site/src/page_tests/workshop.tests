@@ -64,8 +64,8 @@ test "the train can be put anywhere, facing any way, with one coach or two" {
   expect tab.attribute(css(":checked + svg .engine"), "transform") == "translate(0.0 0.0) {pose}"
   tab.click("Two coaches")
   expect drawn(tab).has("row 3, column 4: meadow, engine facing {facing}")
-  for place in coaches {
-    expect drawn(tab).any(it => it.starts_with(place) and it.ends_with("coach"))
+  for coach in coaches {
+    expect drawn(tab).any(it => it.starts_with(coach) and it.ends_with("coach"))
   }
 
   expect tab.count(css(".board .car")) == 3

@@ -57,9 +57,9 @@ pub view Help(on.close) {
 view Rule(title: Str, tiles: List<Terrain>, children: view()) {
   <li>
     <svg viewBox="-50 -50 200 100" aria-hidden="true">
-      for place, terrain in tiles key place {
-        <g transform="translate({place * 100} 0)">
-          <TileArt tile={Tile { id: place, terrain }} waiting={[Station.alder]}/>
+      for index, terrain in tiles key index {
+        <g transform="translate({index * 100} 0)">
+          <TileArt tile={Tile { id: index, terrain }} waiting={[Station.alder]}/>
         </g>
       }
     </svg>

@@ -54,8 +54,8 @@ view CoachChoice(coaches: Coaches, label: Str) {
     on.choose={workshop.couple(coaches)}
   >
     <rect class="backing" x="-49" y="-49" width="98" height="98" rx="7"/>
-    for place in 0..coaches {
-      <g transform="translate(-3 {place * 46 - (coaches - 1) * 23})"><Coach riders={[]}/></g>
+    for index in 0..coaches {
+      <g transform="translate(-3 {index * 46 - (coaches - 1) * 23})"><Coach riders={[]}/></g>
     }
   </Choice>
 }

@@ -74,8 +74,8 @@ view Platforms(station: Station, is_upright: Bool, is_waiting: Bool) {
     <g transform={if is_upright { "translate(-35 0)" } else { "translate(0 -35)" }}>
       <text class="initial" y="7">{station.title[..1]}</text>
     </g>
-    for place in 0..station.passengers {
-      along = place * 27 - (station.passengers - 1) * 27 / 2
+    for index in 0..station.passengers {
+      along = index * 27 - (station.passengers - 1) * 27 / 2
       <g transform={if is_upright { "translate(35 {along})" } else { "translate({along} 33)" }}>
         <g class="traveler"><Passenger/></g>
       </g>

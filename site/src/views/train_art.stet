@@ -4,14 +4,14 @@ import ../tile { Station }
 
 // `aboard` has the station of each passenger.
 pub view Train(cars: List<Pose>, aboard: List<Station>) {
-  for place, pose in cars key place {
+  for index, pose in cars key index {
     <g
       class="car"
-      class.engine={place == 0}
+      class.engine={index == 0}
       transform="translate({pose.at.x.to_fixed(1)} {pose.at.y.to_fixed(1)}) rotate({pose.degrees.to_fixed(1)})"
     >
       <rect class="shade" x="-40" y="-24" width="80" height="48" rx="12"/>
-      if place == 0 { <Engine/> } else { <Coach riders={riders_in(place, cars.size - 1, aboard)}/> }
+      if index == 0 { <Engine/> } else { <Coach riders={riders_in(index, cars.size - 1, aboard)}/> }
     </g>
   }
 }
