@@ -2,6 +2,7 @@ import widgets/dialog { ConfirmDialog }
 import widgets/shortcuts { Listener }
 import widgets/tooltips { Tooltips }
 import ./commands { Order, commands }
+import ./navigation
 import ./play
 import ./sound { BrowserSpeaker, Speaker }
 import ./views/arrival { Arrival }
@@ -30,8 +31,8 @@ var listener = Listener()
 
 fn obey(order: Order) {
   match order {
-    :undo => if play.is_put_away { workshop.undo() } else { play.undo() }
-    :start_over | :hint if play.is_put_away => {}
+    :undo => if navigation.is_in_workshop { workshop.undo() } else { play.undo() }
+    :start_over | :hint if navigation.is_in_workshop => {}
     :start_over => play.start_over()
     :hint => play.ask_for_hint()
     :focus_map => focus_map()
@@ -40,13 +41,15 @@ fn obey(order: Order) {
 }
 
 view Page() {
-  <title>"{if play.is_put_away { "Workshop" } else { play.outing.title }} · Borrowed Track"</title>
+  title: Text = if navigation.is_in_workshop { "Workshop" } else { play.outing.title }
+
+  <title>"{title} · Borrowed Track"</title>
   <div
     class="page light"
     on.keydown={if @listener.press(event, commands) is some(order) { obey(order) }}
   >
     <Masthead on.help={@shows_help = true}/>
-    if play.is_put_away { <Workbench/> } else { <Table/> }
+    if navigation.is_in_workshop { <Workbench/> } else { <Table/> }
     if @shows_help { <Help on.close={@shows_help = false}/> }
     <ConfirmDialog/>
     <Tooltips/>

@@ -1,4 +1,4 @@
-// Which map is being played, and how the address names it.
+// Which map is being played, and how the page's addresses are written and read.
 import json { Json }
 import ./atlas
 import ./design { Design }
@@ -24,8 +24,21 @@ pub fn Place.address(self) -> Href {
   }
 }
 
+pub const workshop_address: Href = "?workshop"
+
+// Where an address leads. A homemade map that's named here may still fail its checks.
+pub type Destination = workshop | map(Place) | damaged_link | no_map
+
+// `query` looks up a part of the address's query by its name.
+pub fn destination_in(query: fn(Str) -> Text?) -> Destination {
+  if query("workshop") is not none { return :workshop }
+  homemade = query("homemade")
+  if place_in(query("map"), query("uncharted"), homemade) is some(place) { return :map(place) }
+  if homemade is none { :no_map } else { :damaged_link }
+}
+
 // The arguments are those parts of the address's query, which anyone may have typed.
-pub fn place_in(map: Str?, uncharted: Str?, homemade: Str? = none) -> Place? {
+fn place_in(map: Str?, uncharted: Str?, homemade: Str? = none) -> Place? {
   // No address leads to a map that isn't there.
   claim if result is some(:chapter(number)) { 1 <= number <= atlas.chapters.size }
 
@@ -81,6 +94,10 @@ pub fn Outing.new(place: Place) -> Outing fails Flaw {
       puzzle: inspect(design),
     }
   }
+}
+
+pub fn Outing.of_chapter(number: Int) -> Outing {
+  Outing(:chapter(number)) catch _ { panic("a chapter has no flaw") }
 }
 
 expect place_in("12", none) == Place.chapter(12)

@@ -1,9 +1,8 @@
 // The game that's on the table, and what a player can do to it.
-import router
 import ./grid { Cell }
 import ./inspector
 import ./motion { Motion }
-import ./outing { Outing, Place, last_seed, place_in }
+import ./outing { Outing }
 import ./progress
 import ./scene { at_rest }
 import ./solver
@@ -12,13 +11,10 @@ import ./timeline { Timeline }
 import ./unfinished
 import ./words
 
-// `follow_address` swaps this for the map that the address names, before anything is painted.
-pub var outing = usual_outing()
+// This first map is never seen: navigation.stet opens the right one before anything is painted.
+pub var outing = Outing.of_chapter(1)
 var timeline = Timeline(@outing.puzzle)
 pub live game = @timeline.game
-
-// The workshop has an address of its own, and puts the game away while it's open.
-pub var is_put_away = router.query("workshop") is not none
 
 // The line under the map.
 pub var news: Text = words.game_opening
@@ -46,48 +42,12 @@ pub live is_helped = if @is_demonstration {
   @game.is_helped
 }
 
-// An address that names no map leads to the first one that's still to be finished.
-fn usual_outing() -> Outing {
-  Outing(:chapter(progress.first_unfinished() else 1)) catch _ { panic("a chapter has no flaw") }
+pub fn open(take chosen: Outing) {
+  @outing = chosen
+  resume()
 }
 
-// Returns none unless the address names a map that can be played.
-fn named_outing() -> Outing? {
-  place = try place_in(router.query("map"), router.query("uncharted"), router.query("homemade"))
-  if place == @outing.place { return @outing }  // This saves a second search.
-  Outing(place) catch _ { none }
-}
-
-// Back and Forward may show this very page again, without loading it. The tab may have played on in
-// another page meanwhile, so each showing begins from what's saved.
-task resume_on_showing {
-  loop {
-    resume()
-    await Window.wait_for(["pagehide"])
-    await Window.wait_for(["pageshow"])
-  }
-}
-
-task follow_address {
-  restart on router.url
-
-  was_put_away = replace(edit @is_put_away, router.query("workshop") is not none)
-  if @is_put_away {
-    interrupt()
-    return
-  }
-
-  named = named_outing()
-  is_bad_link = named is none and router.query("homemade") is not none
-  wanted = named else usual_outing()
-  router.replace(wanted.place.address())
-  if was_put_away or wanted.place != @outing.place {
-    @outing = wanted
-    resume()
-  }
-
-  if is_bad_link { @news = words.bad_link }
-}
+pub fn announce(message: Str) { @news = message }
 
 // Brings back the player's unfinished journey on this map. If the map has changed since that was
 // saved, it goes as far as the rules allow.
@@ -100,17 +60,6 @@ pub fn resume() {
   }
 
   if @game.pulls() > 0 { @news = words.welcome_back(@game) }
-}
-
-// Opens a map that has been checked already, so that its address needs no second search.
-pub fn set_out(take checked: Outing) {
-  @outing = checked
-  resume()
-  router.push(@outing.place.address())
-}
-
-pub fn explore() {
-  router.push(Place.uncharted(1 + Random.below(last_seed)).address())
 }
 
 // A click during a move is ignored, since the tile under the pointer isn't where it will end up.
@@ -207,7 +156,7 @@ fn reset() {
   @news = words.game_opening
 }
 
-fn interrupt() {
+pub fn interrupt() {
   pull.stop()
   replay.stop()
   stage.clear()

@@ -1,10 +1,10 @@
 // The draft that's on the workbench, and what a maker can do to it.
-import router
 import storage
 import extra/undo { History }
 import widgets/dialog
 import ./design { Coaches, Design, Name, Stand, name_length }
 import ./grid { Cell, Row, Side }
+import ./navigation
 import ./outing { Outing }
 import ./play
 import ./tile { Terrain }
@@ -31,8 +31,6 @@ pub const news_id: HtmlName = "workshop-news"
 
 pub live can_undo = @history.can_undo()
 
-pub fn open() { router.push("?workshop") }
-
 pub action edit_a_copy() {
   skip if running
 
@@ -50,7 +48,7 @@ pub action edit_a_copy() {
   }
 
   change(it => it = design)
-  open()
+  navigation.go_to_workshop()
 }
 
 pub fn play_it() {
@@ -61,7 +59,7 @@ pub fn play_it() {
   }
 
   @news = words.workshop_opening
-  play.set_out(outing)
+  navigation.set_out(outing)
 }
 
 pub fn pick_up(chosen: Tool) { @tool = chosen }

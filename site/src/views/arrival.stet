@@ -3,6 +3,7 @@ import icons { Icon }
 import ../atlas
 import ../game { stars_for }
 import ../grid { row_count }
+import ../navigation
 import ../outing { Place }
 import ../play
 import ../words
@@ -47,7 +48,7 @@ view Award() {
         "Next map"<Icon name={icons.arrow_right}/>
       </a>
     } else {
-      <button class="primary" autofocus on.click={play.explore()}>
+      <button class="primary" autofocus on.click={navigation.explore()}>
         <Icon name={icons.compass}/>"A new map"
       </button>
     }

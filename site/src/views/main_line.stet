@@ -1,7 +1,7 @@
 // The maps, as stops along a railway diagram.
 import ../atlas
+import ../navigation
 import ../outing { Place }
-import ../play
 import ../progress
 import ./stars { Stars }
 
@@ -21,7 +21,7 @@ view MapLink(number: Int, title: Str) {
   <a
     href={place.address()}
     class.finished={is_finished}
-    aria-current={if play.outing.place == place and not play.is_put_away { "page" }}
+    aria-current={if navigation.open_place == place { "page" }}
     aria-label="Map {number}, {title}{standing(stars, is_finished)}"
     data-tip={title}
   >

@@ -1,7 +1,6 @@
 import icons { Icon }
-import ../play
+import ../navigation
 import ../sound
-import ../workshop
 import ./main_line { MainLine }
 
 pub view Masthead(on.help) {
@@ -9,10 +8,19 @@ pub view Masthead(on.help) {
     <h1>"Borrowed Track"</h1>
     <MainLine/>
     <div class="tools">
-      <button aria-label="Uncharted" data-tip="Play a newly made map" on.click={play.explore()}>
+      <button
+        aria-label="Uncharted"
+        data-tip="Play a newly made map"
+        on.click={navigation.explore()}
+      >
         <Icon name={icons.compass}/><span class="caption">"Uncharted"</span>
       </button>
-      <button class="make" aria-label="Make a map" data-tip="Make a map" on.click={workshop.open()}>
+      <button
+        class="make"
+        aria-label="Make a map"
+        data-tip="Make a map"
+        on.click={navigation.go_to_workshop()}
+      >
         <Icon name={icons.pencil}/><span class="caption">"Make a map"</span>
       </button>
       <button
