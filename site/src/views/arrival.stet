@@ -16,7 +16,7 @@ pub view Arrival() {
     class.high={play.game.railway.engine().cell.row >= row_count / 2}
     aria-label="Journey complete"
   >
-    if play.is_demonstration { <Invitation/> } else { <Award/> }
+    if play.is_replay { <Invitation/> } else { <Award/> }
   </section>
 }
 
