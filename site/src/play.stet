@@ -38,11 +38,7 @@ pub live can_ask_for_hint = not @is_moving and not @game.railway.is_complete()
 pub live can_resume = @is_replay and unfinished.has(@outing.place)
 
 // This is about the player's own journey, even while the replay has set that aside.
-pub live is_helped = if @is_replay {
-  unfinished.is_helped(@outing.place)
-} else {
-  @game.is_helped
-}
+pub live is_helped = if @is_replay { unfinished.is_helped(@outing.place) } else { @game.is_helped }
 
 // Each of the next three functions begins by calling the one before it, so only one is ever needed.
 // `interrupt` keeps the game, `clear_table` gives a new one, and `resume` the one that's saved.

@@ -1,8 +1,8 @@
 // The draft that's on the workbench, and what a maker can do to it.
 import storage
-import extra/undo { History }
 import widgets/dialog
-import ./design { Coaches, Design, Name, Stand, name_length }
+import ./design { Coaches, Design, Name, name_length }
+import ./drafting { Drafting, Revision }
 import ./grid { Cell, Row, Side }
 import ./navigation
 import ./outing { Outing }
@@ -12,13 +12,8 @@ import ./words
 
 live saved = storage.slot("borrowed-track.draft", Design.first(), on.outside_change: catch_up())
 
-pub var draft = @saved.value
-
-// Every change can be taken back, however many there have been.
-var history = History<Design>.new(max_steps: Size.largest())
-
-// Whether the latest step is a change of name that's still being typed.
-var is_typing = false
+var drafting = Drafting(@saved.value)
+pub live draft = @drafting.draft
 
 // What choosing a square puts on it.
 pub type Tool = tile(Terrain) | engine(facing: Side)
@@ -29,14 +24,14 @@ pub var tool = Tool.tile(:track(:across))
 pub var news: Text = words.workshop_opening
 pub const news_id: HtmlName = "workshop-news"
 
-pub live can_undo = @history.can_undo()
+pub live can_undo = @drafting.can_undo()
 
 pub action edit_a_copy() {
   skip if running
 
   name = Name.of(play.outing.title) else panic("every map's title fits")
   design = Design.copy_of(play.outing.puzzle.start, name)
-  catch_up()
+  catch_up()  // The work that would be lost may be another tab's.
   if @draft.is_lost_to(design) {
     is_agreed = await dialog.confirm(
       words.replace_question,
@@ -47,7 +42,7 @@ pub action edit_a_copy() {
     if not is_agreed { return }
   }
 
-  change(it => it = design)
+  revise(:replace(design))
   navigation.go_to_workshop()
 }
 
@@ -66,54 +61,47 @@ pub fn pick_up(chosen: Tool) { @tool = chosen }
 
 pub fn use_tool(cell: Cell) {
   match copy @tool {
-    :tile(terrain) => change(it => it.put(cell, terrain))
-    :engine(facing) => change(it => it.stand = Stand { ..it.stand, cell, facing })
+    :tile(terrain) => revise(:put(cell, terrain))
+    :engine(facing) => revise(:stand(cell, facing))
   }
 }
 
-pub fn turn(row: Row) { change(it => it.turn(row)) }
+pub fn turn(row: Row) { revise(:turn(row)) }
 
-pub fn couple(coaches: Coaches) { change(it => it.stand.coaches = coaches) }
+pub fn couple(coaches: Coaches) { revise(:couple(coaches)) }
 
-// All that's typed in one visit to the field is one step for Undo.
-pub fn rename(typed: Str) {
-  name: Name = typed.first_chars(name_length)
-  catch_up()
-  if name == @draft.name { return }
-  if not @is_typing { @history.record(@draft) }
-  @draft.name = name
-  save(words.workshop_opening)
-  @is_typing = true
+pub fn rename(typed: Str) { revise(:rename(typed.first_chars(name_length))) }
+
+pub fn leave_name() { @drafting.end_visit() }
+
+// The name's field gets no blur when the workshop is removed, or when the whole page is left.
+task leave_name_without_blur {
+  restart on navigation.is_in_workshop
+
+  loop {
+    leave_name()
+    await Window.wait_for(["pagehide"])
+  }
 }
-
-pub fn finish_typing() { @is_typing = false }
 
 pub fn undo() {
-  if not @can_undo { return }
-  catch_up()
-  @history.undo(edit @draft)
-  save(words.change_undone)
+  if @can_undo { revise(:undo) }
 }
 
-fn change(make: pure fn(edit Design)) {
+// All that the maker does to the draft goes through here. The whole draft is saved, so it catches
+// up first, or it could write over a change from another tab that this one hasn't heard of yet.
+fn revise(revision: Revision) {
   catch_up()
-  @history.change(edit @draft, make)
-  save(words.workshop_opening)
-}
-
-fn save(report: Str) {
+  if not @drafting.revise(revision) { return }
   @saved.set(@draft)
-  @news = report
-  finish_typing()
+  @news = if revision is :undo { words.change_undone } else { words.workshop_opening }
 }
 
 // Another tab's change is a step of its own, so that Undo never wipes it out along with an older
 // one.
 fn catch_up() {
   @saved.read_again()
-  latest = @saved.value
-  if latest == @draft { return }
-  @history.record(replace(edit @draft, latest))
+  if @saved.value == @draft { return }
+  _ = @drafting.revise(:replace(@saved.value))
   @news = words.workshop_opening
-  finish_typing()
 }

@@ -12,7 +12,9 @@ pub view Controls() {
     <button disabled={not play.can_ask_for_hint} on.click={play.ask_for_hint()}>
       <Icon name={icons.lightbulb}/>"Hint"
     </button>
-    <button on.click={if play.is_replay_running { play.stop_replay() } else { play.start_replay() }}>
+    <button
+      on.click={if play.is_replay_running { play.stop_replay() } else { play.start_replay() }}
+    >
       if play.is_replay_running {
         <Icon name={icons.square}/>"Stop"
       } else {

@@ -9,14 +9,6 @@ import ./palette { Palette }
 import ./squares { DraftSquares }
 
 pub view Workbench() {
-  // The name's field gets no blur when the workshop is removed, or when the whole page is left.
-  task end_earlier_visits {
-    loop {
-      workshop.finish_typing()
-      await Window.wait_for(["pagehide"])
-    }
-  }
-
   // A field for a Name would refuse one that's too long, where this lets `rename` cut it short.
   name: Text = workshop.draft.name
 
@@ -38,7 +30,7 @@ pub view Workbench() {
             placeholder={default_name}
             value={name}
             on.input={workshop.rename(value)}
-            on.blur={workshop.finish_typing()}
+            on.blur={workshop.leave_name()}
           />
         </label>
         <button disabled={not workshop.can_undo} on.click={workshop.undo()}>
