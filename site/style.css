@@ -8,6 +8,7 @@
   --radius: 10px;
   --baize: #1c3a33;
   --paper: #fbf3df;
+  --manila: #e9dcbb;  /* A plain button or a backing, on the paper. */
   --ink: #2c2622;
   --faded-ink: #655a4c;
   --livery: #b3342a;
@@ -29,8 +30,9 @@ html, body, .page { background: var(--baize) }
 .page {
   --ring: var(--brass);
   --panel-width: 20.5rem;
-  /* The board is as wide as it can be without running off the bottom of the window. */
-  --board-width: max(32rem, (100dvh - 10.5rem) * 812 / 636);
+  /* The board is as wide as it can be without running off the bottom of the window. app.stet sets
+     --board-aspect, which is its width over its height. */
+  --board-width: max(32rem, (100dvh - 10.5rem) * var(--board-aspect));
   max-width: calc(var(--board-width) + var(--panel-width) + 5rem);
   margin-inline: auto;
   padding: 0 1.5rem;
@@ -49,7 +51,7 @@ html, body, .page { background: var(--baize) }
 /* A question is on the same paper as How to play. */
 dialog.confirm { --ring: var(--ink); background: var(--paper); color: var(--ink) }
 dialog.confirm button { min-height: 2.75rem }
-dialog.confirm button:not(.danger) { background: #e9dcbb }
+dialog.confirm button:not(.danger) { background: var(--manila) }
 
 .table {
   display: grid;
@@ -93,7 +95,7 @@ dialog.confirm button:not(.danger) { background: #e9dcbb }
    news and the ticket beside it. The views' own sheets repeat this query. */
 @media (min-width: 35rem) and (max-width: 60rem) and (max-height: 30rem) {
   .page {
-    --board-width: min((100dvh - 3.75rem) * 812 / 636, max(20.5rem, 100vw - 18.5rem));
+    --board-width: min((100dvh - 3.75rem) * var(--board-aspect), max(20.5rem, 100vw - 18.5rem));
     max-width: none;
     padding: 0 0.6rem 1rem;
   }

@@ -11,6 +11,7 @@ import ./views/controls { Controls }
 import ./views/help { Help }
 import ./views/map_tools { MapTools }
 import ./views/masthead { Masthead }
+import ./views/measures { board_height, board_width }
 import ./views/squares { Squares, focus_map }
 import ./views/ticket { Ticket }
 import ./views/workbench { Workbench }
@@ -46,6 +47,7 @@ view Page() {
   <title>"{title} · Borrowed Track"</title>
   <div
     class="page light"
+    style.--board-aspect={board_width / board_height}
     on.keydown={if @listener.press(event, commands) is some(order) { obey(order) }}
   >
     <Masthead on.help={@shows_help = true}/>

@@ -226,3 +226,17 @@ test "the page fits the window, and each button lies over its own tile" {
     expect (button.x - tile.x).abs() < 2.0 and (button.y - tile.y).abs() < 2.0
   }
 }
+
+test "in the workshop, each arrow's button lies at the far end of its own row" {
+  sized = open_sized("/?workshop", each((390, 800), (800, 360), (1280, 800)))
+  sized.tab.click("Turn row 6, which slides west")
+  for (label, name, side) in [
+    ("Turn row 1, which slides west", "g1", 1.0),
+    ("Turn row 6, which slides east", "a6", -1.0),
+  ] {
+    (arrow, end) = (sized.tab.bounding_box(label), sized.tab.bounding_box(square(name)))
+    between = side * (arrow.x + arrow.width / 2.0 - (end.x + end.width / 2.0))
+    expect (between - (arrow.width + end.width) / 2.0).abs() < 1.0
+    expect (arrow.y - end.y).abs() < 1.0 and (arrow.height - end.height).abs() < 1.0
+  }
+}

@@ -25,7 +25,7 @@ p { margin: 0; color: var(--faded-ink); font-size: 0.9rem }
 .words { flex: 1 }
 .choices { display: flex; flex-basis: 100%; gap: 0.6rem }
 .choices > * { flex: 1; min-height: 2.6rem }
-.choices > :not(.primary) { background: #e9dcbb }
+.choices > :not(.primary) { background: var(--manila) }
 .choices > :focus-visible { outline-color: var(--ink) }
 
 /* A small map would be hidden by the card, so there the card goes under it, over the news. */
@@ -39,7 +39,7 @@ p { margin: 0; color: var(--faded-ink); font-size: 0.9rem }
 @media (min-width: 35rem) and (max-width: 60rem) and (max-height: 30rem) {
   .arrival {
     position: absolute;
-    inset: calc(var(--board-width) * 636 / 812 - 0.4rem) auto auto 0.5rem;
+    inset: calc(var(--board-width) / var(--board-aspect) - 0.4rem) auto auto 0.5rem;
     translate: 0 -100%;
     gap: 0.5rem 0.75rem;
     width: calc(var(--board-width) - 1rem);

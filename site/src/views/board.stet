@@ -1,16 +1,32 @@
-// The map in its wooden tray. Its children are laid over it.
+// The map in its wooden tray. Its children are laid over it, and their style sheets line them up
+// by the variables that are set here.
 import ../grid { Cell, Row, column_count, row_count }
 import ../landscape { Drift }
-import ../scene { Piece, Scene, middle_of }
+import ../scene { Piece, Scene, middle_of, tile_size }
 import ../tile { Station }
+import ./measures { board_height, board_width, map_height, map_width, side_margin, top_margin }
 import ./tile_art { TileArt }
 import ./train_art { Train }
 
 pub view Board(drifts: List<Drift>, shown: Scene, children: view()) {
-  <div class="board">
-    <svg viewBox="-56 -18 812 636" aria-hidden="true">
-      <rect class="tray" x="-56" y="-18" width="812" height="636" rx="24"/>
-      <rect class="soil" x="-4" y="-4" width="708" height="608" rx="10"/>
+  <div
+    class="board"
+    style.--side-margin="{100.0 * side_margin / board_width}%"
+    style.--top-margin="{100.0 * top_margin / board_height}%"
+    style.--row-height="{100.0 * tile_size / board_height}%"
+    style.--rows={row_count}
+    style.--columns={column_count}
+  >
+    <svg viewBox="{-side_margin} {-top_margin} {board_width} {board_height}" aria-hidden="true">
+      <rect
+        class="tray"
+        x={-side_margin}
+        y={-top_margin}
+        width={board_width}
+        height={board_height}
+        rx="24"
+      />
+      <rect class="soil" x="-4" y="-4" width={map_width + 8.0} height={map_height + 8.0} rx="10"/>
       for row in 0..row_count {
         <RowSign row={row} goes_west={drifts[row] == :west} is_held={shown.held_rows.has(row)}/>
       }

@@ -4,7 +4,7 @@
 /* The pictures keep their own colors in a high-contrast theme, as the map does. */
 .choice { position: relative; display: block; margin: 0; border-radius: 9%; forced-color-adjust: none }
 svg { display: block; width: 100% }
-.backing { fill: #e9dcbb }
+.backing { fill: var(--manila) }
 
 /* Four engines in steam would draw the eye from the map. */
 svg :global(.puff) { display: none }

@@ -2,6 +2,7 @@
 import ../grid { Cell }
 import ../railway { Railway }
 import ../scene { middle_of }
+import ./measures { map_height, map_width }
 import ./tile_art { TileArt, Turf }
 
 pub view Preview(railway: Railway, gap: Cell) {
@@ -10,7 +11,7 @@ pub view Preview(railway: Railway, gap: Cell) {
   direction = if land.drifts[gap.row] == :west { -1.0 } else { 1.0 }
   far_end = middle_of(land.far_end(gap.row))
 
-  <svg class="preview" viewBox="0 0 700 600" aria-hidden="true">
+  <svg class="preview" viewBox="0 0 {map_width} {map_height}" aria-hidden="true">
     // Old rails would show through the new ones, and look like a junction.
     if land.at(site).terrain.rails() is not none {
       <g class="cleared" transform="translate({middle_of(site).x} {middle_of(site).y})">

@@ -1,9 +1,9 @@
-/* The insets are the tray's margins, as shares of the drawing's 812 by 636 units. */
+/* It covers the map, inside the tray's margins. board.stet sets these variables. */
 .squares {
   position: absolute;
-  inset: calc(100% * 18 / 636) calc(100% * 56 / 812);
+  inset: var(--top-margin) var(--side-margin);
   display: grid;
-  grid-template: repeat(6, minmax(0, 1fr)) / repeat(7, minmax(0, 1fr));
+  grid-template: repeat(var(--rows), minmax(0, 1fr)) / repeat(var(--columns), minmax(0, 1fr));
 }
 
 .square {

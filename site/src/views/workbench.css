@@ -6,12 +6,13 @@
   padding-bottom: 1.5rem;
 }
 
-/* Its size is that of the tray's margin beside one row, in the drawing's 812 by 636 units. */
+/* It covers the tray's margin beside its row. board.stet sets the measures. */
 .arrow {
   position: absolute;
+  top: calc(var(--top-margin) + var(--row) * var(--row-height));
   right: 0;
-  width: calc(100% * 56 / 812);
-  height: calc(100% * 100 / 636);
+  width: var(--side-margin);
+  height: var(--row-height);
   min-width: 0;
   min-height: 0;
   padding: 0;
@@ -41,7 +42,7 @@ h2 { margin: 0; font: 700 1.7rem/1.15 var(--font-heading) }
 .finish { display: flex; flex-wrap: wrap; gap: 0.6rem }
 label { flex-basis: 100%; margin: 0 }
 .finish button { flex: 1; min-height: 2.75rem }
-.finish button:not(.primary) { background: #e9dcbb }
+.finish button:not(.primary) { background: var(--manila) }
 .kit .news { grid-area: auto; margin: 0; font-size: 0.95rem; scroll-margin: 0.5rem }
 
 /* On a phone, the palette comes straight after the map, so that both can be seen at once. */

@@ -52,7 +52,7 @@ view Arrow(row: Row) {
   <button
     class="plain arrow"
     class.at-west={drift == :east}
-    style.top="{F64(18 + row * 100) / 6.36}%"
+    style.--row={row}
     aria-label="Turn row {row + 1}, which slides {drift.name}"
     on.click={workshop.turn(row)}
   ></button>
