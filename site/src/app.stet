@@ -12,7 +12,7 @@ import ./views/help { Help }
 import ./views/map_tools { MapTools }
 import ./views/masthead { Masthead }
 import ./views/measures { board_height, board_width }
-import ./views/squares { Squares, focus_map }
+import ./views/squares { GameSquares, focus_map }
 import ./views/ticket { Ticket }
 import ./views/workbench { Workbench }
 import ./workshop
@@ -62,7 +62,7 @@ view Table() {
   <main class="table">
     <div class="play-area">
       <Board key={play.outing.place} drifts={play.game.railway.land.drifts} shown={play.shown}>
-        <Squares/>
+        <GameSquares/>
       </Board>
       <p class="news" role="status">{play.news}</p>
       if play.has_arrived { <Arrival/> }

@@ -28,6 +28,22 @@ fn move_cursor(event: KeyEvent) {
   if @cursor.beside(side) is some(next) { Window.focus(id_of(next)) }
 }
 
+view Grid(children: view(), ...div) {
+  <div class="squares" role="group" aria-label="The map" on.keydown={move_cursor(event)} ...>
+    children()
+  </div>
+}
+
+view Square(cell: Cell, ...button) {
+  <button
+    id={id_of(cell)}
+    class="plain square"
+    tabindex={if cell == @cursor { 0 } else { -1 }}
+    on.focus={@cursor = cell}
+    ...
+  ></button>
+}
+
 fn is_open(cell: Cell) -> Bool {
   not play.is_moving and play.game.railway.refusal(cell) is none
 }
@@ -36,59 +52,47 @@ fn previewed(aim: Cell?) -> Cell? {
   if aim is some(cell) and is_open(cell) { cell } else { play.hint }
 }
 
-pub view Squares() {
+// In a game, choosing a square pulls its tile.
+pub view GameSquares() {
   // The square that the pointer or the focus last came to.
   var aim: Cell? = none
 
-  <div
-    class="squares"
-    role="group"
-    aria-label="The map"
-    on.keydown={move_cursor(event)}
-    on.pointerleave={@aim = none}
-  >
-    for cell in all_cells key cell.index() { <Square cell={cell} on.aim={@aim = value}/> }
+  <Grid on.pointerleave={@aim = none}>
+    for cell in all_cells key cell.index() { <GameSquare cell={cell} on.aim={@aim = value}/> }
     if previewed(@aim) is some(gap) { <Preview railway={play.game.railway} gap={gap}/> }
-  </div>
+  </Grid>
 }
 
-view Square(cell: Cell, on.aim: Cell?) {
+view GameSquare(cell: Cell, on.aim: Cell?) {
   railway = play.game.railway
 
-  <button
-    id={id_of(cell)}
-    class="plain square"
+  <Square
+    cell={cell}
     class.hinted={play.hint == cell}
     class.open={is_open(cell)}
     class.site={not play.is_moving and railway.site() == cell and not railway.is_complete()}
-    tabindex={if cell == @cursor { 0 } else { -1 }}
     aria-label={words.describe(railway, cell)}
     on.pointerenter={if not event.touch { on.aim(cell) }}
-    on.focus={
-      @cursor = cell
-      on.aim(cell)
-    }
+    on.focus={on.aim(cell)}
     on.blur={on.aim(none)}
     on.click={
       on.aim(none)
       // By the second click of a double click, another tile may have slid here.
       if event.click_count <= 1 { play.pull(cell) }
     }
-  ></button>
+  />
 }
 
-// The same buttons in the workshop, where choosing one draws on it.
+// In the workshop, choosing a square draws on it.
 pub view DraftSquares() {
-  <div class="squares" role="group" aria-label="The map" on.keydown={move_cursor(event)}>
+  <Grid>
     for cell in all_cells key cell.index() {
-      <button
-        id={id_of(cell)}
-        class="plain square drawable"
-        tabindex={if cell == @cursor { 0 } else { -1 }}
+      <Square
+        cell={cell}
+        class="drawable"
         aria-label={words.describe_drawn(workshop.draft, cell)}
-        on.focus={@cursor = cell}
         on.click={workshop.use_tool(cell)}
-      ></button>
+      />
     }
-  </div>
+  </Grid>
 }
